@@ -1,0 +1,32 @@
+fn after(minutes: Int, temperature: Int) -> Tree {
+  var tree = Tree(3 * degree)
+  for _ in 0..minutes * ticks_per_minute { tree.endure(temperature) }
+  tree
+}
+
+test "a whole night at the frost point costs nothing" {
+  expect after(480, -2 * degree).blossoms() == 40
+}
+
+test "the loss grows with both the cold and the time" {
+  expect after(10, -3 * degree).blossoms() == 35
+  expect after(20, -3 * degree).blossoms() == 30
+  expect after(10, -5 * degree).blossoms() == 25
+}
+
+test "a tree can't lose more blossoms than it has" {
+  expect after(480, -9 * degree).blossoms() == 0
+}
+
+test "warmth doesn't bring blossoms back" {
+  var tree = after(10, -3 * degree)
+  for _ in 0..100 { tree.endure(8 * degree) }
+  expect tree.blossoms() == 35 and not tree.is_freezing()
+}
+
+test "the coldest moment is the first of a tie" {
+  var tree = Tree(0)
+  for reading in [-1, -4, 2, -4, -3] { tree.endure(reading * degree) }
+  expect tree.coldest_tick == 2 and tree.coldest() == -4 * degree
+  expect tree.temperature() == -3 * degree and tree.is_freezing()
+}

@@ -1,0 +1,10 @@
+// The measures that the rules share.
+
+// Temperatures are whole millionths of a degree Celsius, so moving warmth never rounds any away.
+pub const degree = 1_000_000
+
+// The night passes in ticks, from 10 pm to 6 am.
+pub const ticks_per_minute = 3
+pub const ticks_per_hour = 60 * ticks_per_minute
+pub const night_hours = 8
+pub const night_ticks = night_hours * ticks_per_hour
