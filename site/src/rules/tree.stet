@@ -6,9 +6,9 @@ pub const blossoms_per_tree = 40
 // Open peach blossoms begin to die below −2 °C.
 pub const frost_point = -2 * degree
 
-// One blossom dies for every two minutes spent one degree below the frost point, or for every
-// minute spent two degrees below it, and so on.
-const fatal_dose = 2 * ticks_per_minute * degree
+// One blossom dies for every three minutes spent one degree below the frost point, or for every
+// minute spent three degrees below it, and so on.
+const fatal_dose = 3 * ticks_per_minute * degree
 
 // `readings` has the temperature among the branches at each tick so far, beginning at dusk.
 // `dose` adds up how far below the frost point they were.

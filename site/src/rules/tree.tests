@@ -9,9 +9,9 @@ test "a whole night at the frost point costs nothing" {
 }
 
 test "the loss grows with both the cold and the time" {
-  expect after(10, -3 * degree).blossoms() == 35
-  expect after(20, -3 * degree).blossoms() == 30
-  expect after(10, -5 * degree).blossoms() == 25
+  expect after(15, -3 * degree).blossoms() == 35
+  expect after(30, -3 * degree).blossoms() == 30
+  expect after(15, -5 * degree).blossoms() == 25
 }
 
 test "a tree can't lose more blossoms than it has" {
@@ -19,7 +19,7 @@ test "a tree can't lose more blossoms than it has" {
 }
 
 test "warmth doesn't bring blossoms back" {
-  var tree = after(10, -3 * degree)
+  var tree = after(15, -3 * degree)
   for _ in 0..100 { tree.endure(8 * degree) }
   expect tree.blossoms() == 35 and not tree.is_freezing()
 }

@@ -1,0 +1,110 @@
+// The air over the orchard, and the four things that happen to it. Each cell of the ground has a
+// column of two layers that hold the same amount of air, so their temperatures add up as heat does.
+
+// `low` is the temperature among the trees, and `high` that of the warm layer above them.
+pub data Column { ground: Int, low: Int, high: Int }
+
+// Two neighboring cells, by their places in the list of columns.
+pub data Link { a: Int, b: Int }
+
+// A part of a whole, in ten thousandths.
+pub const whole = 10_000
+pub type Share = Int where 0 <= it <= whole
+
+// A pool of cold air is at rest once it's this much colder for each millimeter of depth.
+const chill_per_millimeter = 600
+
+// Each of these is how many ticks its process would take to finish, if it kept its first pace.
+const drain_ticks = 80
+const spread_ticks = 250
+const cooling_ticks = 100
+
+// At most one part in this many of a cell's cold can slide to one neighbor in a tick.
+const slide_limit = 16
+
+pub spec fn heat(columns: [Column]) -> Int { columns.sum(column => column.low + column.high) }
+
+// The heat among the trees on all the ground that lies below a contour line.
+pub spec fn heat_below(columns: [Column], contour: Int) -> Int {
+  columns.sum(column => if column.ground < contour { column.low } else { 0 })
+}
+
+// The ground gives up heat to the clear sky. Warmer air loses it faster, which is why warmth that's
+// brought down too early is gone before it's needed.
+pub fn cool(edit columns: [Column], toward: Int) {
+  claim every i, before in old columns {
+    columns[i].low <= before.low and columns[i] == Column { ..before, low: columns[i].low }
+  }
+
+  for edit column in columns {
+    if column.low > toward { column.low -= (column.low - toward) / cooling_ticks }
+  }
+}
+
+// Cold air slides along each link to the lower cell, and the air that it displaces rises.
+pub fn drain(edit columns: [Column], links: [Link]) {
+  claim columns.sum(it => it.low) == old columns.sum(it => it.low)
+  claim every i, before in old columns { columns[i] == Column { ..before, low: columns[i].low } }
+
+  // No cold ever climbs over a contour line, so the ground below one never gains by draining.
+  claim every contour: Int {
+    heat_below(columns, contour) <= heat_below(old columns, contour)
+  }
+
+  for link in links {
+    if columns[link.a].ground > columns[link.b].ground {
+      slide(edit columns, link.a, link.b)
+    } else if columns[link.b].ground > columns[link.a].ground {
+      slide(edit columns, link.b, link.a)
+    }
+  }
+}
+
+fn slide(edit columns: [Column], from: Int, to: Int) {
+  cold = sliding_cold(columns[from], columns[to])
+  columns[from].low += cold
+  columns[to].low -= cold
+}
+
+// Only air that's colder than the layer over it is heavy enough to slide, and it stops when the
+// pool below has backed up to meet it.
+fn sliding_cold(upper: Column, lower: Column) -> Int {
+  claim 0 <= result <= upper.warmth_overhead()
+
+  // Real cold does slide, wherever the ground falls and the air below is no colder.
+  claim if upper.ground > lower.ground
+      and upper.low <= lower.low
+      and upper.low <= upper.high - 100 {
+    result > 0
+  }
+
+  room = (upper.ground - lower.ground) * chill_per_millimeter + lower.low - upper.low
+  max(min(room / drain_ticks, (upper.high - upper.low) / slide_limit), 0)
+}
+
+// The warm layer slowly evens itself out, so a patch that was drawn down borrows from those nearby.
+pub fn spread(edit columns: [Column], links: [Link]) {
+  claim columns.sum(it => it.high) == old columns.sum(it => it.high)
+  claim every i, before in old columns { columns[i] == Column { ..before, high: columns[i].high } }
+
+  for link in links {
+    flow = (columns[link.a].high - columns[link.b].high) / spread_ticks
+    columns[link.a].high -= flow
+    columns[link.b].high += flow
+  }
+}
+
+// Stirs the two layers together. A whole share would leave them at the same temperature.
+pub fn Column.mix(edit self, share: Share) {
+  claim @low + @high == old @low + old @high and @ground == old @ground
+
+  // The trees never end up colder than they were, or warmer than the layer that was drawn on.
+  claim @low == old @low or old @low < @low <= @high
+  claim if share == 0 { self == old self }
+
+  warmth = @warmth_overhead() * share / (2 * whole)
+  @low += warmth
+  @high -= warmth
+}
+
+pub fn Column.warmth_overhead(self) -> Int { max(@high - @low, 0) }

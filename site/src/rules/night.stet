@@ -1,0 +1,74 @@
+// One night in an orchard, from dusk to sunrise. `Night.advance` is the only way to change it.
+import ./air { Column }
+import ./fan { Bearing, Fan }
+import ./grid
+import ./orchard { Orchard, from_celsius }
+import ./tree { Tree }
+import ./units { degree, night_ticks }
+
+// The air among the trees starts this much warmer than the first hour's forecast.
+const dusk_mildness = 3 * degree / 2
+
+// Cold has been draining for this long when the night opens.
+const settling_ticks = 90
+
+const bearings: List<Bearing> = grid.cells.map(cell => cell.bearing())
+
+// `columns` goes with `grid.cells` and `trees` with `grid.plots`. `holds` says, for each tick so
+// far, whether the fan was held.
+pub type Night {
+  pub readonly orchard: Orchard,
+  pub readonly columns: List<Column>,
+  pub readonly trees: List<Tree>,
+  pub readonly fan: Fan = Fan {},
+  pub readonly holds: List<Bool> = [],
+}
+
+pub fn Night.new(orchard: Orchard) -> Night {
+  (low, high) = (orchard.forecast_at(0) + dusk_mildness, from_celsius(orchard.warm_layer))
+  var columns = grid.cells.map(cell => Column { ground: orchard.millimeters_at(cell), low, high })
+  for _ in 0..settling_ticks { air.drain(edit columns, grid.links) }
+  trees = grid.plots.map(plot => Tree(columns[plot.cell.index()].low))
+  Night { orchard, columns, trees }
+}
+
+pub fn Night.tick(self) -> Int { @holds.size }
+
+pub fn Night.is_over(self) -> Bool { @tick() >= night_ticks }
+
+pub fn Night.blossoms(self) -> Int { @trees.sum(tree => tree.blossoms()) }
+
+pub fn Night.freezing_count(self) -> Int {
+  @trees.count(tree => tree.is_freezing() and tree.blossoms() > 0)
+}
+
+// The mean temperature of the warm layer.
+pub fn Night.warm_layer(self) -> Int { @columns.sum(column => column.high) / @columns.size }
+
+pub fn Night.advance(edit self, is_held: Bool) {
+  // However the fan is used, the air never gains heat, and no tree gains a blossom.
+  claim air.heat(@columns) <= air.heat(old @columns)
+  claim @trees.size == old @trees.size
+  claim every i, before in old @trees { @trees[i].blossoms() <= before.blossoms() }
+  claim if old @is_over() { identical(self, old self) } else { @fan == old @fan.next(is_held) }
+
+  if @is_over() { return }
+  @fan = @fan.next(is_held)
+  air.cool(edit @columns, @orchard.forecast_at(@tick()))
+  air.drain(edit @columns, grid.links)
+  air.spread(edit @columns, grid.links)
+  blow(edit @columns, @fan)
+  for i, plot in grid.plots { @trees[i].endure(@columns[plot.cell.index()].low) }
+  @holds.push(is_held)
+}
+
+fn blow(edit columns: [Column], fan: Fan) {
+  // The fan moves warmth straight down, and only where it's pointing.
+  claim air.heat(columns) == air.heat(old columns)
+  claim every i, before in old columns {
+    columns[i].low + columns[i].high == before.low + before.high
+      and (fan.draft(bearings[i]) > 0 or columns[i] == before)
+  }
+
+  for i in 0..columns.size { columns[i].mix(fan.draft(bearings[i])) }
+}

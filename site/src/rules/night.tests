@@ -1,0 +1,49 @@
+import ./orchard { orchards }
+
+fn run(edit night: Night, ticks: Int, is_held: Bool) {
+  for _ in 0..ticks { night.advance(is_held) }
+}
+
+fn column_at(night: Night, x: Int, y: Int) -> Column { night.columns[grid.Cell { x, y }.index()] }
+
+// Home Hollow's hollow is in the southeast, and its knoll is in the northwest.
+test "left alone, the hollow gets colder than the knoll and loses more" {
+  var night = Night(orchards[0])
+  run(edit night, night_ticks, false)
+  expect column_at(night, 5, 3).low < column_at(night, -5, -3).low - degree
+  (hollow, knoll) = (night.trees[42], night.trees[17])
+  expect (grid.plots[42].cell, grid.plots[17].cell)
+    == (grid.Cell { x: 5, y: 3 }, grid.Cell { x: -5, y: -3 })
+  expect hollow.blossoms() == 0 and knoll.blossoms() > 30
+  expect hollow.temperature() == column_at(night, 5, 3).low
+}
+
+test "holding warms the trees ahead, and spends the layer over them and not elsewhere" {
+  var held = Night(orchards[0])
+  run(edit held, 30, false)
+  var turning = copy held
+  run(edit held, 40, true)
+  run(edit turning, 40, false)
+  expect held.fan.heading == 90 and turning.fan.heading == 210
+  expect column_at(held, 7, 0).low > column_at(turning, 7, 0).low + degree
+  expect column_at(held, 7, 0).high < column_at(turning, 7, 0).high - 2 * degree
+  expect column_at(held, -7, 0).high > 6 * degree - degree / 100
+}
+
+test "nothing changes after sunrise" {
+  var night = Night(orchards[0])
+  run(edit night, night_ticks - 1, false)
+  expect not night.is_over()
+  night.advance(false)
+  at_sunrise = copy night
+  night.advance(true)
+  expect night.is_over() and night == at_sunrise
+}
+
+test "no air is ever warmer than the layer was at dusk" (spells: List<(u8, Bool)>) {
+  var night = Night(orchards[3])
+  for (length, is_held) in spells[..min(spells.size, 6)] {
+    run(edit night, length % 64, is_held)
+    expect night.columns.all(it => max(it.low, it.high) <= 3_500_000)
+  }
+}

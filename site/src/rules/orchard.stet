@@ -1,0 +1,115 @@
+// The five nights that can be played: each one's land, weather and goals.
+import ./grid { Cell }
+import ./units { degree, ticks_per_hour }
+
+// A smooth dip in the land. Its place and its radii are in cells, and its depth is in meters. One
+// with a negative depth is a knoll.
+pub data Dip { x: F64, y: F64, radius_x: F64, radius_y: F64, depth: F64 }
+
+pub data Orchard {
+  key name: Text,
+  story: Text,
+  // How many meters the ground falls in each cell, going east and going south.
+  fall: (F64, F64),
+  dips: List<Dip>,
+  // The temperature that open ground is cooling toward at each hour, from 10 pm to 6 am.
+  forecast: List<F64>,
+  // The temperature of the warm layer at dusk.
+  warm_layer: F64,
+  // How many peaches earn one, two and three stars.
+  goals: List<Int>,
+}
+
+// In meters, at a place that's given in cells from the fan.
+pub fn Orchard.height(self, x: F64, y: F64) -> F64 {
+  var height = -@fall.0 * x - @fall.1 * y
+  for dip in @dips {
+    (across, along) = ((x - dip.x) / dip.radius_x, (y - dip.y) / dip.radius_y)
+    height -= dip.depth * (-across * across - along * along).exp()
+  }
+
+  height
+}
+
+pub fn Orchard.millimeters_at(self, cell: Cell) -> Int {
+  (@height(F64(cell.x), F64(cell.y)) * 1000.0).round().to_int_clamped()
+}
+
+// The forecast runs in a straight line from each hour to the next.
+pub fn Orchard.forecast_at(self, tick: Int) -> Int {
+  hour = min(tick / ticks_per_hour, @forecast.size - 2)
+  (from, to) = (from_celsius(@forecast[hour]), from_celsius(@forecast[hour + 1]))
+  from + (to - from) * (tick - hour * ticks_per_hour) / ticks_per_hour
+}
+
+pub fn from_celsius(celsius: F64) -> Int { (celsius * F64(degree)).round().to_int_clamped() }
+
+fn dip(x: F64, y: F64, radii: (F64, F64), depth: F64) -> Dip {
+  Dip { x, y, radius_x: radii.0, radius_y: radii.1, depth }
+}
+
+pub const orchards: List<Orchard> = [
+  Orchard {
+    name: "Home Hollow",
+    story: "One deep hollow, and a night that gets slowly colder.",
+    fall: (0.04, 0.05),
+    dips: [dip(5.0, 4.0, (4.5, 4.5), 3.2), dip(-6.0, -5.0, (5.0, 5.0), -0.8)],
+    forecast: [0.0, -1.0, -1.5, -1.8, -2.0, -2.2, -2.4, -2.5, -2.5],
+    warm_layer: 6.0,
+    goals: [1700, 1950, 2150],
+  },
+  Orchard {
+    name: "Twin Bowls",
+    story: "Two hollows lie back to back. While you warm one, the other fills.",
+    fall: (0.0, 0.06),
+    dips: [
+      dip(-6.5, 2.0, (3.8, 4.5), 3.0),
+      dip(6.5, -1.0, (3.8, 4.5), 3.2),
+      dip(0.0, -6.0, (3.5, 5.0), -0.8),
+    ],
+    forecast: [0.0, -1.0, -1.5, -1.8, -2.1, -2.3, -2.5, -2.7, -2.7],
+    warm_layer: 6.0,
+    goals: [1250, 1550, 1800],
+  },
+  Orchard {
+    name: "Dry Creek",
+    story: "The sky clears twice tonight, and each time the cold runs down the old creek bed.",
+    fall: (-0.07, 0.04),
+    dips: [
+      dip(6.0, 4.0, (5.0, 2.8), 2.2),
+      dip(-1.0, 6.0, (5.0, 2.8), 1.8),
+      dip(-7.0, 2.0, (3.2, 4.5), 2.0),
+      dip(2.0, -5.0, (6.0, 4.0), -0.8),
+    ],
+    forecast: [0.0, -2.0, -3.2, -1.0, -0.2, -0.8, -2.8, -3.3, -2.0],
+    warm_layer: 6.0,
+    goals: [800, 1150, 1400],
+  },
+  Orchard {
+    name: "Thin Blanket",
+    story: "There's very little warmth overhead, and the worst comes last. Be patient.",
+    fall: (0.05, 0.04),
+    dips: [
+      dip(-4.0, 6.0, (4.5, 3.8), 3.0),
+      dip(6.0, -3.0, (4.0, 4.0), 2.6),
+      dip(-5.0, -4.0, (4.0, 4.0), -0.8),
+    ],
+    forecast: [0.0, -0.8, -1.1, -1.2, -1.2, -1.5, -2.2, -3.0, -3.1],
+    warm_layer: 3.5,
+    goals: [1400, 1550, 1700],
+  },
+  Orchard {
+    name: "Black Frost",
+    story: "Three hollows on the coldest night of spring. You can't save them all.",
+    fall: (-0.03, 0.07),
+    dips: [
+      dip(-6.5, -3.0, (3.6, 3.8), 2.8),
+      dip(7.0, -1.0, (3.6, 4.0), 3.0),
+      dip(-1.0, 7.0, (4.5, 3.4), 2.6),
+      dip(1.0, -6.0, (4.0, 4.0), -0.8),
+    ],
+    forecast: [0.0, -1.2, -1.7, -2.0, -2.2, -2.4, -2.6, -2.9, -2.9],
+    warm_layer: 7.0,
+    goals: [950, 1300, 1550],
+  },
+]
