@@ -2,9 +2,9 @@
 import ./air { Column }
 import ./fan { Bearing, Fan }
 import ./grid
-import ./orchard { Orchard, from_celsius }
+import ./orchard { Orchard }
 import ./tree { Tree }
-import ./units { degree, night_ticks }
+import ./units { degree, from_celsius, night_ticks }
 
 // The air among the trees starts this much warmer than the first hour's forecast.
 const dusk_mildness = 3 * degree / 2

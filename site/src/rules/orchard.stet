@@ -1,6 +1,6 @@
 // The five nights that can be played: each one's land, weather and goals.
 import ./grid { Cell }
-import ./units { degree, ticks_per_hour }
+import ./units { from_celsius, ticks_per_hour }
 
 // A smooth dip in the land. Its place and its radii are in cells, and its depth is in meters. One
 // with a negative depth is a knoll.
@@ -41,8 +41,6 @@ pub fn Orchard.forecast_at(self, tick: Int) -> Int {
   (from, to) = (from_celsius(@forecast[hour]), from_celsius(@forecast[hour + 1]))
   from + (to - from) * (tick - hour * ticks_per_hour) / ticks_per_hour
 }
-
-pub fn from_celsius(celsius: F64) -> Int { (celsius * F64(degree)).round().to_int_clamped() }
 
 fn dip(x: F64, y: F64, radii: (F64, F64), depth: F64) -> Dip {
   Dip { x, y, radius_x: radii.0, radius_y: radii.1, depth }
