@@ -41,3 +41,52 @@ body { background: var(--night); color: var(--ink) }
 #scene { position: absolute; inset: 0; width: 100%; height: 100% }
 
 h1 { font-size: 2rem; font-weight: 500; line-height: 1.05 }
+
+.lead, .story { color: var(--dim); line-height: 1.5 }
+.lead strong { color: var(--ink) }
+.story { font-style: italic; min-height: 3em }
+
+.nights { display: grid; gap: 0.35rem }
+
+.nights button {
+  justify-content: space-between;
+  height: 2.5rem;
+  border: 1px solid var(--line);
+  background: none;
+  color: var(--ink);
+}
+
+.nights button:hover { background: #ffffff12 }
+.nights button[aria-pressed="true"] { border-color: var(--warm); background: #ffb0661f }
+
+.buttons { display: flex; gap: 0.5rem; margin-top: auto }
+.buttons button { height: 3.25rem; font-size: 1.05rem }
+.buttons .icon { flex: none; width: 3.25rem }
+.buttons > .primary, .hold { flex: 1 }
+.hold button { width: 100% }
+.hold button[aria-pressed="true"] { background: #ffe0b0; color: #2b1600; box-shadow: 0 0 2rem #ffb066aa }
+
+/* A long press mustn't scroll, select or open a menu. */
+.hold, .at-night .stage {
+  touch-action: none;
+  user-select: none;
+  -webkit-user-select: none;
+  -webkit-touch-callout: none;
+  cursor: pointer;
+}
+
+.panel header { display: flex; align-items: baseline; justify-content: space-between; gap: 0.5rem }
+.place { font-size: 1.5rem }
+#clock { font-size: 1.35rem; font-variant-numeric: tabular-nums; white-space: nowrap }
+
+.gauges { display: grid; gap: 1.1rem; margin: 0 }
+.gauges > div { display: grid; grid-template-columns: 1fr auto; align-items: baseline; gap: 0.3rem }
+.gauges dt { color: var(--dim) }
+.gauges dd { margin: 0; color: var(--tone); font-size: 1.5rem; font-variant-numeric: tabular-nums }
+.blossoms { --tone: var(--blossom) }
+.warmth { --tone: var(--warm) }
+.freezing { --tone: var(--ice) }
+
+dialog.pause { display: grid; gap: 0.6rem; width: 19rem; background: #141b3a; text-align: center }
+dialog.pause > * { margin: 0 }
+dialog.pause button { height: 2.6rem }

@@ -1,8 +1,22 @@
+import ./controls { HoldArea, PauseMenu }
+import ./dusk { Dusk }
+import ./game
 import ./stage { Stage }
+import ./watch { Watch }
 
 view Page() {
-  <main class="game dark">
-    <section class="panel"><h1>"Frost in the Peach Orchard"</h1></section>
-    <div class="stage"><Stage/></div>
+  <main
+    class="game dark at-{game.phase.name}"
+    on.keydown={controls.press_key(event)}
+    on.keyup={controls.release_key(event)}
+  >
+    <section class="panel">
+      match game.phase {
+        :dusk => <Dusk/>
+        :night | :paused | :morning => <Watch/>
+      }
+    </section>
+    <HoldArea class="stage"><Stage/></HoldArea>
+    if game.phase == :paused { <PauseMenu/> }
   </main>
 }

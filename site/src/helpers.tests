@@ -1,4 +1,5 @@
-import test_tabs { BrowserTab, TestColor, css }
+import test_tabs { BrowserTab, TestColor, css, open_tab }
+import ./rules/night { Night }
 import ./rules/orchard { Orchard }
 import ./scene/camera { Camera, Point }
 
@@ -30,4 +31,25 @@ pub fn count_in_crown(
 
 pub fn is_pink(color: TestColor) -> Bool {
   color.r > 190 and color.r > color.g + 20 and color.b > color.g
+}
+
+// At four frames a second, each frame is five ticks.
+pub fn start_night(name: Str = "Home Hollow") -> BrowserTab {
+  tab = open_tab("/")
+  tab.set_frame_rate(4)
+  tab.click(name)
+  tab.click("Start the night")
+  tab
+}
+
+pub fn text_of(tab: BrowserTab, selector: Str) -> Text { tab.texts(css(selector)).join("|") }
+
+// Runs the rules alone, for spells of so many seconds with the fan held or not.
+pub fn replay(orchard: Orchard, spells: [(Int, Bool)]) -> Night {
+  var night = Night(orchard)
+  for (seconds, is_held) in spells {
+    for _ in 0..20 * seconds { night.advance(is_held) }
+  }
+
+  night
 }

@@ -1,0 +1,76 @@
+// The ways to hold the fan, and to pause.
+import icons { Icon }
+import widgets/dialog
+import widgets/shortcuts
+import ./game
+
+type Command = pause
+
+const commands = [
+  shortcuts.Command { id: Command.pause, label: "Pause", keys: "p" },
+  shortcuts.Command { id: Command.pause, label: "Pause", keys: "escape" },
+]
+
+var listener = shortcuts.Listener()
+
+// All night, Space is the fan's button wherever the focus is.
+pub fn press_key(event: KeyEvent) {
+  if game.phase != :night { return }
+  if event.key == " " {
+    event.prevent_default()
+    game.hold(:key(event.key))
+  } else if @listener.press(event, commands) is some(:pause) {
+    game.pause()
+  }
+}
+
+pub fn release_key(event: KeyEvent) {
+  // Some browsers click the focused button when Space comes up.
+  if game.phase == :night and event.key == " " { event.prevent_default() }
+  game.let_go(:key(event.key))
+}
+
+// Pressing anywhere in this holds the fan. Listening for moves makes it follow the pointer, so that
+// it hears a release that happens outside it.
+pub view HoldArea(children: view(), ...div) {
+  <div
+    ...
+    on.pointerdown={if event.button == 0 { game.hold(:pointer(event.id)) }}
+    on.pointermove={}
+    on.pointerup={game.let_go(:pointer(event.id))}
+    on.pointercancel={game.let_go(:pointer(event.id))}
+    on.contextmenu={if game.phase == :night { event.prevent_default() }}
+  >
+    children()
+  </div>
+}
+
+pub view Buttons() {
+  <div class="buttons">
+    <HoldArea class="hold">
+      <button
+        id="hold"
+        class="primary"
+        autofocus
+        aria-pressed={game.is_held}
+        on.keydown.enter.prevent={game.hold(:key("Enter"))}
+      >
+        <Icon name={icons.fan}/>
+        "Hold to blow"
+      </button>
+    </HoldArea>
+    <button class="icon" aria-label="Pause" on.click={game.pause()}>
+      <Icon name={icons.pause}/>
+    </button>
+  </div>
+}
+
+pub view PauseMenu() {
+  <dialog.Dialog class="pause" aria-label="Paused" on.close={game.resume()}>
+    <h2>"Paused"</h2>
+    <p>"The frost will wait for you."</p>
+    <button class="primary" autofocus on.click={game.resume()}>"Resume"</button>
+    <button on.click={game.start()}>"Start this night over"</button>
+    <button on.click={game.choose(game.night.orchard)}>"Choose a night"</button>
+  </dialog.Dialog>
+}

@@ -1,0 +1,98 @@
+import test_tabs { BrowserTab, css, open_tab, wait }
+import ./helpers { replay, start_night, text_of }
+import ./rules/orchard { orchards }
+import ./words
+
+with test_tabs
+
+fn is_blowing(tab: BrowserTab) -> Bool { tab.attribute(css("#hold"), "aria-pressed") == "true" }
+
+test "each way of holding spends the warm layer just as the rules say" {
+  way = each("space", "enter", "#scene", "#hold")
+  tab = start_night()
+  wait(2s)
+  if way.starts_with("#") {
+    tab.hover(css(way))
+    tab.pointer_down()
+  } else {
+    tab.key_down(way)
+  }
+
+  wait(3s)
+  expect is_blowing(tab)
+  if way.starts_with("#") { tab.pointer_up() } else { tab.key_up(way) }
+  wait(1s)
+  expect not is_blowing(tab)
+  expected = replay(orchards[0], [(2, false), (3, true), (1, false)])
+  expect text_of(tab, "#clock") == "10:40 pm"
+  expect text_of(tab, "#warm-layer") == words.degrees(expected.warm_layer())
+  expect text_of(tab, "#warm-layer")
+    != words.degrees(replay(orchards[0], [(6, false)]).warm_layer())
+}
+
+test "the fan is held until the last finger or key lets go" {
+  tab = start_night()
+  tab.finger_down(css("#scene"), 100.0, 100.0)
+  tab.key_down("space")
+  tab.finger_up()
+  expect is_blowing(tab)
+  tab.key_up("space")
+  expect not is_blowing(tab)
+}
+
+test "a press that's dragged off the button still ends" {
+  tab = start_night()
+  tab.hover(css("#hold"))
+  tab.pointer_down()
+  tab.point_at(css("#clock"), 2.0, 2.0)
+  expect is_blowing(tab)
+  tab.pointer_up()
+  expect not is_blowing(tab)
+}
+
+test "Space starts the night without holding the fan" {
+  tab = open_tab("/")
+  tab.press("space")
+  expect tab.is_visible("Hold to blow") and not is_blowing(tab)
+}
+
+test "Space holds the fan even when the focus is on Pause" {
+  tab = start_night()
+  tab.focus("Pause")
+  tab.key_down("space")
+  expect is_blowing(tab)
+  tab.key_up("space")
+  expect not tab.is_visible("Resume")
+}
+
+test "pausing stops the clock, and drops a hold whose release is never heard" {
+  tab = start_night()
+  tab.key_down("enter")
+  wait(3s)
+  tab.press(each("p", "escape"))
+  wait(5s)
+  expect text_of(tab, "#clock") == "10:20 pm"
+  tab.click("Resume")
+  wait(3s)
+  expect text_of(tab, "#clock") == "10:40 pm" and not is_blowing(tab)
+}
+
+test "leaving the tab pauses the night" {
+  tab = start_night()
+  tab.hide()
+  tab.show()
+  expect tab.is_visible("Resume")
+}
+
+test "a paused night can be started over, or left for another" {
+  tab = start_night("Thin Blanket")
+  wait(3s)
+  tab.click("Pause")
+  tab.click("Start this night over")
+  expect text_of(tab, "h1, #clock, #warm-layer") == "Thin Blanket|10:00 pm|3.5°"
+  tab.click("Pause")
+  tab.click("Choose a night")
+  tab.click("Black Frost")
+  tab.click("Start the night")
+  expect text_of(tab, "h1, #clock, #warm-layer") == "Black Frost|10:00 pm|7.0°"
+}
