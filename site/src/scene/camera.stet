@@ -11,16 +11,33 @@ pub data Point { x: F64, y: F64 }
 
 // `scale` is the width of a cell in pixels, and `tilt` is how much the ground is foreshortened.
 // `center` is where the fan would stand on level ground, and `hub` is the top of its tower.
-pub data Camera { width: F64, height: F64, scale: F64, tilt: F64, center: Point, hub: Point }
+// `density` is how many of the screen's pixels there are across each of those pixels.
+pub data Camera {
+  width: F64,
+  height: F64,
+  scale: F64,
+  tilt: F64,
+  center: Point,
+  hub: Point,
+  density: F64,
+}
 
 // A tall window looks down more steeply, so that the orchard fills it.
-pub fn Camera.new(width: F64, height: F64) -> Camera {
+pub fn Camera.new(width: F64, height: F64, density: F64 = 1.0) -> Camera {
   scale = min(width / 25.5, height / 19.5)
   tilt = (height / scale / 42.0).clamp(0.46, 0.72)
   (below, tower) = ((rim * tilt + 2.4) * scale, (rim * tilt + 3.4) * scale)
   spare = height - below - tower - 2.0 * scale
   center = Point { x: width / 2.0, y: height - below - max(spare, 0.0) * 0.35 }
-  Camera { width, height, scale, tilt, center, hub: Point { x: center.x, y: center.y - tower } }
+  Camera {
+    width,
+    height,
+    scale,
+    tilt,
+    center,
+    hub: Point { x: center.x, y: center.y - tower },
+    density,
+  }
 }
 
 pub fn Camera.place(self, x: F64, y: F64, meters: F64) -> Point {

@@ -8,59 +8,71 @@ import ./brush { Pen, Raster }
 import ./camera { Camera, Point }
 import ./color { ease }
 import ./land
+import ./layer { Area, Layer, in_steps }
 import ./sky
 import ./tower { Rotor }
-import ./trees { Pose }
+import ./trees { Look }
 
 // What's kept from one frame to the next.
 pub type Scene {
   pub readonly orchard: Orchard,
   grass: Raster,
+  backdrop: Layer<(Camera, F64, F64)>,
+  sprites: List<Layer<Look>>,
   seconds: F64 = 0.0,
   rotor: Rotor = Rotor {},
 }
 
-pub fn Scene.new(orchard: Orchard) -> Scene { Scene { orchard, grass: land.paint_grass(orchard) } }
+pub fn Scene.new(orchard: Orchard) -> Scene {
+  Scene {
+    orchard,
+    grass: land.paint_grass(orchard),
+    backdrop: Layer(),
+    sprites: grid.plots.map(_ => Layer<Look>()),
+  }
+}
 
 pub fn Scene.animate(edit self, seconds: F64) {
   @seconds += seconds
   @rotor.spin += 9.0 * seconds
 }
 
-pub fn Scene.draw(self, pen: Pen, camera: Camera, night: Night) {
-  progress = F64(night.tick()) / F64(night_ticks)
+pub fn Scene.draw(edit self, pen: Pen, camera: Camera, night: Night) {
+  progress = in_steps(F64(night.tick()) / F64(night_ticks), 360.0)
   daylight = 0.35 * ease(progress, 0.85, 1.0)
-  pen.line_cap = :round
-  pen.line_join = :round
-  sky.draw(pen, camera, progress, daylight, @seconds)
-  land.draw_bank(pen, camera, @orchard, daylight)
-
-  pen.save()
-  land.clip_to_rim(pen, camera, @orchard)
-  land.lay(pen, camera, @grass)
-  land.shade(pen, camera, daylight)
-  pen.restore()
-
-  land.draw_fence(pen, camera, @orchard, 270, daylight)
+  @draw_backdrop(pen, camera, progress, daylight)
   @draw_rows(pen, camera, night, daylight)
   land.draw_fence(pen, camera, @orchard, 90, daylight)
 }
 
-// The plots are listed from north to south, which is from back to front.
-fn Scene.draw_rows(self, pen: Pen, camera: Camera, night: Night, daylight: F64) {
-  for i, plot in grid.plots {
-    if i == grid.plots.size / 2 {
-      tower.draw(
-        pen,
-        camera,
-        camera.on_ground(@orchard, Point { x: 0.0, y: 0.0 }),
-        @rotor,
-        daylight,
-      )
-    }
+fn Scene.draw_backdrop(edit self, pen: Pen, camera: Camera, progress: F64, daylight: F64) {
+  area = Area {
+    x: 0.0,
+    y: 0.0,
+    width: camera.width,
+    height: camera.height,
+    density: camera.density,
+  }
 
+  @backdrop.draw(pen, area, (camera, progress, daylight), back => {
+    sky.draw(back, camera, progress, daylight)
+    land.draw_bank(back, camera, @orchard, daylight)
+    back.save()
+    land.clip_to_rim(back, camera, @orchard)
+    land.lay(back, camera, @grass)
+    land.shade(back, camera, daylight)
+    back.restore()
+    land.draw_fence(back, camera, @orchard, 270, daylight)
+  })
+}
+
+// The plots are listed from north to south, which is from back to front.
+fn Scene.draw_rows(edit self, pen: Pen, camera: Camera, night: Night, daylight: F64) {
+  middle = camera.on_ground(@orchard, Point { x: 0.0, y: 0.0 })
+  for i, plot in grid.plots {
+    if i == grid.plots.size / 2 { tower.draw(pen, camera, middle, @rotor, daylight) }
     foot = camera.on_ground(@orchard, Point { x: F64(plot.cell.x), y: F64(plot.cell.y) })
-    pose = Pose { foot, scale: camera.scale, seed: i, sway: 0.0, daylight, ripeness: 0.0 }
-    trees.draw(pen, night.trees[i], pose)
+    look = Look.of(night.trees[i], i, camera, daylight, 0.0)
+    trees.draw(pen, edit @sprites[i], look, foot, 0.0)
   }
 }

@@ -11,7 +11,7 @@ fn by_daylight(night: Int, dawn: Int, day: Int, daylight: F64) -> Color {
 }
 
 // `progress` is how much of the night has gone, from 0 to 1.
-pub fn draw(pen: Pen, camera: Camera, progress: F64, daylight: F64, seconds: F64) {
+pub fn draw(pen: Pen, camera: Camera, progress: F64, daylight: F64) {
   horizon = camera.center.y - 8.0 * camera.tilt * camera.scale
   wash = pen.create_linear_gradient(0, 0, 0, horizon)
   wash.add_color_stop(0, by_daylight(0x060919, 0x2a2c5e, 0x6ba6db, daylight).css())
@@ -21,7 +21,7 @@ pub fn draw(pen: Pen, camera: Camera, progress: F64, daylight: F64, seconds: F64
   pen.fill_rect(0, 0, camera.width, camera.height)
 
   darkness = 1.0 - ease(daylight, 0.1, 0.55)
-  draw_stars(pen, camera, horizon, darkness, seconds)
+  draw_stars(pen, camera, horizon, darkness)
   draw_moon(pen, camera, horizon, progress, darkness)
   draw_sun(pen, camera, horizon, daylight)
   draw_hills(pen, camera, horizon, 0, by_daylight(0x1d2850, 0x7a5578, 0x9db8c0, daylight))
@@ -30,13 +30,12 @@ pub fn draw(pen: Pen, camera: Camera, progress: F64, daylight: F64, seconds: F64
   draw_hills(pen, camera, horizon, 4, by_daylight(0x0b1024, 0x22233c, 0x456e54, daylight))
 }
 
-fn draw_stars(pen: Pen, camera: Camera, horizon: F64, darkness: F64, seconds: F64) {
+fn draw_stars(pen: Pen, camera: Camera, horizon: F64, darkness: F64) {
   pen.fill_style = "#e4ebff"
   for star in 0..130 {
     (across, down) = (scatter(star, 1), scatter(star, 2))
-    twinkle = 0.7 + 0.3 * (seconds * (0.6 + scatter(star, 3)) + F64(star)).sin()
     size = 0.8 + 1.3 * scatter(star, 4).powi(3)
-    pen.global_alpha = darkness * twinkle * (1.0 - 0.85 * down)
+    pen.global_alpha = darkness * blend(0.5, 1.0, scatter(star, 3)) * (1.0 - 0.85 * down)
     pen.fill_rect(across * camera.width, down * horizon, size, size)
   }
 

@@ -4,12 +4,38 @@ import math { tau }
 import ../rules/tree { Tree, blossoms_per_tree }
 import ../rules/units { celsius }
 import ./brush { Pen }
-import ./camera { Point }
+import ./camera { Camera, Point }
 import ./color { Color, blend, ease, hex }
+import ./layer { Area, Layer, in_steps }
 
-// `seed` makes each tree a little different, `sway` is how far its top leans, in cells, and
-// `ripeness` runs from 0 in blossom to 1 in fruit.
-pub data Pose { foot: Point, scale: F64, seed: Int, sway: F64, daylight: F64, ripeness: F64 }
+// All that decides how a tree looks. `seed` makes each one a little different, `chill` runs from 0
+// for pink to 1 for ice blue, and `ripeness` from 0 in blossom to 1 in fruit.
+pub type Look {
+  seed: Int,
+  alive: Int,
+  chill: F64,
+  daylight: F64,
+  ripeness: F64,
+  scale: F64,
+  density: F64,
+}
+
+// Blossoms pale as the frost nears, and are ice blue while it's killing them.
+pub fn Look.of(tree: Tree, seed: Int, camera: Camera, daylight: F64, ripeness: F64) -> Look {
+  chill = if tree.is_freezing() { 1.0 } else { 0.4 * ease(celsius(tree.temperature()), -0.8, -2.0) }
+  Look {
+    seed,
+    alive: tree.blossoms(),
+    chill: in_steps(chill * (1.0 - ease(ripeness, 0.0, 0.2)), 16.0),
+    daylight: in_steps(daylight, 8.0),
+    ripeness,
+    scale: camera.scale,
+    density: camera.density,
+  }
+}
+
+// A tree's picture reaches this many cells to each side of its foot, above it and below it.
+const room = (0.95, 1.65, 0.2)
 
 // The middle of the crown is this many cells above the ground.
 pub const crown_height = 0.92
@@ -22,81 +48,95 @@ const buds: List<Point> = List.filled_by(blossoms_per_tree, i => {
   Point { x: 0.64 * reach * angle.cos(), y: crown_height + 0.42 * reach * angle.sin() }
 })
 
-// Where a point of the tree is drawn, given in cells across from its foot and up from it.
-fn Pose.place(self, across: F64, up: F64) -> Point {
+// Where a point is in the tree's picture, given in cells across from its foot and up from it.
+fn Look.place(self, across: F64, up: F64) -> Point {
   mirror = if @seed % 2 == 0 { 1.0 } else { -1.0 }
-  Point { x: @foot.x + (mirror * across + @sway * up * up) * @scale, y: @foot.y - up * @scale }
+  Point { x: (room.0 + mirror * across) * @scale, y: (room.1 - up) * @scale }
 }
 
-fn Pose.bud(self, i: Int) -> Point {
+fn Look.bud(self, i: Int) -> Point {
   bud = buds[(i + 7 * @seed) % blossoms_per_tree]
   jog = 0.035 * buds[(3 * i + @seed) % blossoms_per_tree].x / 0.64
   @place(bud.x + jog, bud.y - jog)
 }
 
-pub fn draw(pen: Pen, tree: Tree, pose: Pose) {
-  pen.begin_path()
-  pen.ellipse(pose.foot.x, pose.foot.y, 0.5 * pose.scale, 0.15 * pose.scale, 0, 0, tau)
-  brush.fill(pen, hex(0x05081a, alpha: 0.25))
-  draw_branches(pen, pose)
-  if pose.ripeness > 0.0 { draw_leaves(pen, pose) }
+// `lean` is how far the wind pushes the tree to the right, for each unit of its height.
+pub fn draw(pen: Pen, edit sprite: Layer<Look>, look: Look, foot: Point, lean: F64) {
+  area = Area {
+    x: -room.0 * look.scale,
+    y: -room.1 * look.scale,
+    width: 2.0 * room.0 * look.scale,
+    height: (room.1 + room.2) * look.scale,
+    density: look.density,
+  }
 
-  alive = tree.blossoms()
-  if pose.ripeness < 0.5 {
-    draw_buds(pen, pose, alive, blossoms_per_tree, 1, 0.04, hex(0x6b4a3a))
-    draw_blossoms(pen, pose, alive, celsius(tree.temperature()))
+  pen.save()
+  pen.transform(1, 0, -lean, 1, foot.x, foot.y)
+  sprite.draw(pen, area, look, own_pen => paint(own_pen, look))
+  pen.restore()
+}
+
+fn paint(pen: Pen, look: Look) {
+  foot = look.place(0.0, 0.0)
+  pen.begin_path()
+  pen.ellipse(foot.x, foot.y, 0.5 * look.scale, 0.15 * look.scale, 0, 0, tau)
+  brush.fill(pen, hex(0x05081a, alpha: 0.25))
+  draw_branches(pen, look)
+  if look.ripeness > 0.0 { draw_leaves(pen, look) }
+
+  if look.ripeness < 0.5 {
+    draw_buds(pen, look, look.alive, blossoms_per_tree, 1, 0.04, hex(0x6b4a3a))
+    draw_blossoms(pen, look)
   } else {
-    draw_peaches(pen, pose, alive)
+    draw_peaches(pen, look)
   }
 }
 
 // Peach trees are pruned to an open vase.
-fn draw_branches(pen: Pen, pose: Pose) {
-  bark = hex(0x1a1220).toward(hex(0x4d3324), pose.daylight)
-  fork = pose.place(0.02, 0.3)
+fn draw_branches(pen: Pen, look: Look) {
+  bark = hex(0x1a1220).toward(hex(0x4d3324), look.daylight)
+  fork = look.place(0.02, 0.3)
   pen.begin_path()
-  brush.trace_through(pen, [pose.foot, fork])
-  brush.stroke(pen, bark, 0.12 * pose.scale)
+  brush.trace_through(pen, [look.place(0.0, 0.0), fork])
+  brush.stroke(pen, bark, 0.12 * look.scale)
 
   pen.begin_path()
   for (across, up) in [(-0.56, 0.9), (-0.26, 1.2), (0.06, 1.27), (0.34, 1.15), (0.58, 0.86)] {
-    (bend, tip) = (pose.place(0.8 * across, 0.52), pose.place(across, up))
+    (bend, tip) = (look.place(0.8 * across, 0.52), look.place(across, up))
     pen.move_to(fork.x, fork.y)
     pen.quadratic_curve_to(bend.x, bend.y, tip.x, tip.y)
   }
 
-  brush.stroke(pen, bark, 0.055 * pose.scale)
+  brush.stroke(pen, bark, 0.055 * look.scale)
 }
 
-// Blossoms pale as the frost nears, and are ice blue while it's killing them.
-fn draw_blossoms(pen: Pen, pose: Pose, alive: Int, temperature: F64) {
-  chill = 0.3 * ease(temperature, -0.8, -2.0) + 0.7 * ease(temperature, -1.95, -2.1)
-  size = 0.088 * (1.0 - 0.7 * ease(pose.ripeness, 0.1, 0.5))
+fn draw_blossoms(pen: Pen, look: Look) {
+  size = 0.088 * (1.0 - 0.7 * ease(look.ripeness, 0.1, 0.5))
   for shade, (warm, cold) in [(0xe8679d, 0x3f9be8), (0xff9cc2, 0x7cc6ff), (0xffd3e3, 0xc8ecff)] {
-    color = hex(warm).toward(hex(cold), chill * (1.0 - ease(pose.ripeness, 0.0, 0.2)))
-    draw_buds(pen, pose, shade, alive, 3, size, color)
+    color = hex(warm).toward(hex(cold), look.chill)
+    draw_buds(pen, look, shade, look.alive, 3, size, color)
   }
 }
 
-fn draw_leaves(pen: Pen, pose: Pose) {
-  growth = ease(pose.ripeness, 0.1, 0.65)
-  draw_buds(pen, pose, 0, blossoms_per_tree, 2, 0.24 * growth, hex(0x27582f))
-  draw_buds(pen, pose, 1, blossoms_per_tree, 2, 0.15 * growth, hex(0x3d7a3a))
+fn draw_leaves(pen: Pen, look: Look) {
+  growth = ease(look.ripeness, 0.1, 0.65)
+  draw_buds(pen, look, 0, blossoms_per_tree, 2, 0.24 * growth, hex(0x27582f))
+  draw_buds(pen, look, 1, blossoms_per_tree, 2, 0.15 * growth, hex(0x3d7a3a))
 }
 
-fn draw_peaches(pen: Pen, pose: Pose, count: Int) {
-  ripe = ease(pose.ripeness, 0.5, 1.0)
+fn draw_peaches(pen: Pen, look: Look) {
+  ripe = ease(look.ripeness, 0.5, 1.0)
   for shade, skin in [0xf2703f, 0xff9d52, 0xffc06e] {
     color = hex(0xb9d26a).toward(hex(skin), ripe)
-    draw_buds(pen, pose, shade, count, 3, blend(0.026, 0.072, ripe), color)
+    draw_buds(pen, look, shade, look.alive, 3, blend(0.026, 0.072, ripe), color)
   }
 }
 
-fn draw_buds(pen: Pen, pose: Pose, from: Int, to: Int, step: Int, size: F64, color: Color) {
+fn draw_buds(pen: Pen, look: Look, from: Int, to: Int, step: Int, size: F64, color: Color) {
   pen.begin_path()
   for i in from..to by step {
-    at = pose.bud(i)
-    brush.dot(pen, at.x, at.y, size * pose.scale)
+    at = look.bud(i)
+    brush.dot(pen, at.x, at.y, size * look.scale)
   }
 
   brush.fill(pen, color)
