@@ -1,7 +1,7 @@
-import test_tabs { css, open_tab, wait }
-import ./helpers { count_in_crown, is_pink }
+import test_tabs { BrowserTab, css, open_tab, wait }
+import ./helpers { camera_of, color_at, count_in_crown, is_pink, start_night }
 import ./rules/orchard { orchards }
-import ./scene/camera { Point }
+import ./scene/camera { Point, spot_at }
 
 with test_tabs
 
@@ -17,4 +17,33 @@ test "at dusk the trees are in blossom, and there are none between the rows" {
   wait(100ms)
   expect count_in_crown(tab, orchards[0], Point { x: 5.0, y: 3.0 }, is_pink) > 10
   expect count_in_crown(tab, orchards[0], Point { x: 9.0, y: 7.0 }, is_pink) == 0
+}
+
+test "frost whitens the hollow and turns its blossoms blue, while the knoll stays pink" {
+  set_time_limit(2m)
+  tab = start_night()
+  wait(27s)
+  camera = camera_of(tab)
+  (hollow, knoll) = (Point { x: 5.0, y: 3.0 }, Point { x: -5.0, y: -3.0 })
+  expect color_at(tab, camera.on_ground(orchards[0], Point { x: 4.0, y: 3.3 })).g > 170
+  expect color_at(tab, camera.on_ground(orchards[0], Point { x: -4.0, y: -2.7 })).g < 130
+  expect count_in_crown(tab, orchards[0], hollow, is_pink) == 0
+  expect count_in_crown(tab, orchards[0], knoll, is_pink) > 5
+}
+
+// How red the warm layer is to the east, the south and the west of the fan.
+fn glows(tab: BrowserTab) -> List<Int> {
+  camera = camera_of(tab)
+  [90.0, 180.0, 270.0].map(bearing => color_at(tab, camera.overhead(spot_at(bearing, 7.0))).r)
+}
+
+test "the warm layer goes dark on the side where the fan was held, and nowhere else" {
+  tab = start_night()
+  wait(1500ms)
+  before = glows(tab)
+  tab.key_down("space")
+  wait(8s)
+  after = glows(tab)
+  expect 2 * after[0] < before[0]
+  expect (after[1] - before[1]).abs() < 10 and (after[2] - before[2]).abs() < 10
 }

@@ -11,7 +11,7 @@ fn animate(canvas: HTMLCanvasElement) {
   loop {
     now = await Window.next_frame()
     if scene.orchard != game.night.orchard { scene = Scene(game.night.orchard) }
-    scene.animate(min(now - last_frame, 100.0) / 1000.0)
+    scene.animate(game.night, min(now - last_frame, 100.0) / 1000.0)
     last_frame = now
     paint(canvas, edit scene)
   }

@@ -12,12 +12,12 @@ pub const whole = 10_000
 pub type Share = Int where 0 <= it <= whole
 
 // A pool of cold air is at rest once it's this much colder for each millimeter of depth.
-const chill_per_millimeter = 600
+const chill_per_millimeter = 1200
 
 // Each of these is how many ticks its process would take to finish, if it kept its first pace.
-const drain_ticks = 80
+const drain_ticks = 120
 const spread_ticks = 250
-const cooling_ticks = 100
+const cooling_ticks = 110
 
 // At most one part in this many of a cell's cold can slide to one neighbor in a tick.
 const slide_limit = 16

@@ -6,17 +6,17 @@ fn column(ground: Int, low: Int, high: Int) -> Column {
 
 fn chain(size: Int) -> List<Link> { List.filled_by(size - 1, i => Link { a: i, b: i + 1 }) }
 
-test "cold drains until the hollow is 0.6 degrees colder for each meter" {
+test "cold drains until the hollow is 1.2 degrees colder for each meter" {
   var columns = [column(2000, 0, 6), column(0, 0, 6)]
   for _ in 0..2000 { drain(edit columns, chain(2)) }
-  expect (columns[0].low - 600_000).abs() < 100 and (columns[1].low + 600_000).abs() < 100
+  expect (columns[0].low - 1_200_000).abs() < 100 and (columns[1].low + 1_200_000).abs() < 100
 }
 
-// The first slope gives 0.6 / 80 degrees, and the second an eightieth of the 0.5925 that's left.
+// The first slope gives 1.2 / 120 degrees, and the second a 120th of the 1.19 that's left.
 test "a hollow takes cold from both sides" {
   var columns = [column(1000, 0, 6), column(0, 0, 6), column(1000, 0, 6)]
   drain(edit columns, chain(3))
-  expect columns.map(it => it.low) == [7_500, -14_906, 7_406]
+  expect columns.map(it => it.low) == [10_000, -19_916, 9_916]
 }
 
 test "a pool doesn't climb out of its hollow, or cross level ground" {
@@ -49,5 +49,5 @@ test "a drawn-down patch of the warm layer borrows from its neighbor" {
 test "warmer air loses heat faster, and the sky warms nothing" {
   var columns = [column(0, 2, 6), column(0, -1, 6), column(0, -7, 6)]
   cool(edit columns, -4 * degree)
-  expect columns.map(it => it.low) == [1_940_000, -1_030_000, -7_000_000]
+  expect columns.map(it => it.low) == [1_945_455, -1_027_272, -7_000_000]
 }

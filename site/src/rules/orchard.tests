@@ -3,7 +3,7 @@ import ./units { night_hours, night_ticks }
 test "the forecast runs straight from hour to hour, right up to sunrise" {
   creek = orchards[2]
   expect [0, 90, 180, 270, night_ticks].map(tick => creek.forecast_at(tick))
-    == [0, -1_000_000, -2_000_000, -2_600_000, -2_000_000]
+    == [0, -1_000_000, -2_000_000, -2_500_000, -2_000_000]
 }
 
 test "every night has a forecast for each hour, and three goals that rise" {

@@ -55,7 +55,7 @@ fn grass_color(patch: Patch, west: Patch, north: Patch, grain: F64) -> Color {
 
   along(grass_by_height, patch.meters)
     .toward(hex(0x6e5c3c), 0.3 * soil * (1.0 - ease(patch.x.hypot(patch.y), 10.4, 11.2)))
-    .toward(hex(0xeaf5c8), 0.24 * contour)
+    .toward(hex(0xeaf5c8), 0.38 * contour)
     .toward(if light > 0.0 { hex(0xfffbd0) } else { hex(0x0c2420) }, min(light.abs(), 0.5))
 }
 

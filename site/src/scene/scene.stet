@@ -4,11 +4,14 @@ import ../rules/grid
 import ../rules/night { Night }
 import ../rules/orchard { Orchard }
 import ../rules/units { night_ticks }
+import ./blanket { Blanket }
 import ./brush { Pen, Raster }
 import ./camera { Camera, Point }
 import ./color { ease }
 import ./land
 import ./layer { Area, Layer, in_steps }
+import ./mist { Mist }
+import ./probe { Fields }
 import ./sky
 import ./tower { Rotor }
 import ./trees { Look }
@@ -19,6 +22,9 @@ pub type Scene {
   grass: Raster,
   backdrop: Layer<(Camera, F64, F64)>,
   sprites: List<Layer<Look>>,
+  mist: Mist,
+  blanket: Blanket,
+  fields: Fields = Fields { low: [], high: [] },
   seconds: F64 = 0.0,
   rotor: Rotor = Rotor {},
 }
@@ -29,11 +35,20 @@ pub fn Scene.new(orchard: Orchard) -> Scene {
     grass: land.paint_grass(orchard),
     backdrop: Layer(),
     sprites: grid.plots.map(_ => Layer<Look>()),
+    mist: Mist(orchard),
+    blanket: Blanket(),
   }
 }
 
-pub fn Scene.animate(edit self, seconds: F64) {
+pub fn Scene.animate(edit self, night: Night, seconds: F64) {
   @seconds += seconds
+  fields = Fields.of(night.columns)
+  if fields != @fields {
+    @mist.update(fields.low)
+    @blanket.update(fields.high)
+    @fields = fields
+  }
+
   @rotor.spin += 9.0 * seconds
 }
 
@@ -41,6 +56,13 @@ pub fn Scene.draw(edit self, pen: Pen, camera: Camera, night: Night) {
   progress = in_steps(F64(night.tick()) / F64(night_ticks), 360.0)
   daylight = 0.35 * ease(progress, 0.85, 1.0)
   @draw_backdrop(pen, camera, progress, daylight)
+
+  pen.save()
+  land.clip_to_rim(pen, camera, @orchard)
+  @mist.draw(pen, camera, 1.0)
+  pen.restore()
+
+  @blanket.draw(pen, camera, @fields.high, @seconds, 1.0)
   @draw_rows(pen, camera, night, daylight)
   land.draw_fence(pen, camera, @orchard, 90, daylight)
 }
