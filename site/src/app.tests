@@ -21,7 +21,7 @@ test "at dusk the trees are in blossom, and there are none between the rows" {
 
 test "frost whitens the hollow and turns its blossoms blue, while the knoll stays pink" {
   set_time_limit(2m)
-  tab = start_night()
+  tab = start_night(is_calm: true)
   wait(27s)
   camera = camera_of(tab)
   (hollow, knoll) = (Point { x: 5.0, y: 3.0 }, Point { x: -5.0, y: -3.0 })
@@ -38,7 +38,7 @@ fn glows(tab: BrowserTab) -> List<Int> {
 }
 
 test "the warm layer goes dark on the side where the fan was held, and nowhere else" {
-  tab = start_night()
+  tab = start_night(is_calm: true)
   wait(1500ms)
   before = glows(tab)
   tab.key_down("space")
@@ -46,4 +46,15 @@ test "the warm layer goes dark on the side where the fan was held, and nowhere e
   after = glows(tab)
   expect 2 * after[0] < before[0]
   expect (after[1] - before[1]).abs() < 10 and (after[2] - before[2]).abs() < 10
+}
+
+test "the wedge on the ground points where the fan is held" {
+  tab = start_night(is_calm: true)
+  camera = camera_of(tab)
+  (east, west) = (Point { x: 11.0, y: 0.5 }, Point { x: -11.0, y: 0.5 })
+  wait(4500ms)
+  tab.key_down("space")
+  wait(1s)
+  expect color_at(tab, camera.on_ground(orchards[0], west)).r
+    > color_at(tab, camera.on_ground(orchards[0], east)).r + 30
 }

@@ -33,9 +33,11 @@ pub fn is_pink(color: TestColor) -> Bool {
   color.r > 190 and color.r > color.g + 20 and color.b > color.g
 }
 
-// At four frames a second, each frame is five ticks.
-pub fn start_night(name: Str = "Home Hollow") -> BrowserTab {
+// At four frames a second, each frame is five ticks. A calm page has no flying petals or streaks,
+// which could land on a pixel that a test reads.
+pub fn start_night(name: Str = "Home Hollow", is_calm: Bool = false) -> BrowserTab {
   tab = open_tab("/")
+  tab.set_reduced_motion(is_calm)
   tab.set_frame_rate(4)
   tab.click(name)
   tab.click("Start the night")

@@ -1,6 +1,7 @@
 // The canvas, and the loop that keeps it painted.
 import browser
 import ./game
+import ./rules/fan { Fan }
 import ./scene/camera { Camera }
 import ./scene/layer
 import ./scene/scene { Scene }
@@ -11,10 +12,18 @@ fn animate(canvas: HTMLCanvasElement) {
   loop {
     now = await Window.next_frame()
     if scene.orchard != game.night.orchard { scene = Scene(game.night.orchard) }
-    scene.animate(game.night, min(now - last_frame, 100.0) / 1000.0)
+    seconds = if game.phase == :paused { 0.0 } else { min(now - last_frame, 250.0) / 1000.0 }
+    is_calm = Window.matches_media("(prefers-reduced-motion: reduce)")
+    scene.animate(game.night, fan_to_show(now, is_calm), seconds, is_calm)
     last_frame = now
     paint(canvas, edit scene)
   }
+}
+
+// The fan is already turning at dusk, though the rules haven't started to move it.
+fn fan_to_show(milliseconds: F64, is_calm: Bool) -> Fan {
+  if game.phase != :dusk or is_calm { return game.night.fan }
+  Fan { heading: (milliseconds / 25.0).to_int_clamped().floor_mod(360) }
 }
 
 fn paint(canvas: HTMLCanvasElement, edit scene: Scene) {

@@ -1,5 +1,6 @@
 // Puts the whole picture together, from back to front.
 import browser
+import ../rules/fan { Fan }
 import ../rules/grid
 import ../rules/night { Night }
 import ../rules/orchard { Orchard }
@@ -7,14 +8,17 @@ import ../rules/units { night_ticks }
 import ./blanket { Blanket }
 import ./brush { Pen, Raster }
 import ./camera { Camera, Point }
-import ./color { ease }
+import ./color { blend, ease }
 import ./land
 import ./layer { Area, Layer, in_steps }
 import ./mist { Mist }
+import ./petals { Petals }
 import ./probe { Fields }
 import ./sky
 import ./tower { Rotor }
 import ./trees { Look }
+import ./trickles { Trickles }
+import ./wind { Wind }
 
 // What's kept from one frame to the next.
 pub type Scene {
@@ -24,6 +28,9 @@ pub type Scene {
   sprites: List<Layer<Look>>,
   mist: Mist,
   blanket: Blanket,
+  trickles: Trickles,
+  wind: Wind,
+  petals: Petals,
   fields: Fields = Fields { low: [], high: [] },
   seconds: F64 = 0.0,
   rotor: Rotor = Rotor {},
@@ -37,11 +44,14 @@ pub fn Scene.new(orchard: Orchard) -> Scene {
     sprites: grid.plots.map(_ => Layer<Look>()),
     mist: Mist(orchard),
     blanket: Blanket(),
+    trickles: Trickles(orchard),
+    wind: Wind(),
+    petals: Petals(),
   }
 }
 
-pub fn Scene.animate(edit self, night: Night, seconds: F64) {
-  @seconds += seconds
+// With `is_calm`, only what the player needs to see is moved.
+pub fn Scene.animate(edit self, night: Night, fan: Fan, seconds: F64, is_calm: Bool) {
   fields = Fields.of(night.columns)
   if fields != @fields {
     @mist.update(fields.low)
@@ -49,22 +59,33 @@ pub fn Scene.animate(edit self, night: Night, seconds: F64) {
     @fields = fields
   }
 
-  @rotor.spin += 9.0 * seconds
+  @rotor.follow(fan, seconds)
+  if is_calm { return }
+  @seconds += seconds
+  @rotor.spin += blend(7.0, 26.0, @rotor.power) * seconds
+  @wind.blow(@orchard, @fields, @rotor, seconds)
+  @petals.fall(night, seconds)
 }
 
 pub fn Scene.draw(edit self, pen: Pen, camera: Camera, night: Night) {
   progress = in_steps(F64(night.tick()) / F64(night_ticks), 360.0)
   daylight = 0.35 * ease(progress, 0.85, 1.0)
   @draw_backdrop(pen, camera, progress, daylight)
+  @draw_air(pen, camera, 1.0)
+  @draw_rows(pen, camera, night, daylight)
+  @petals.draw(pen, camera, @orchard)
+  @wind.draw(pen, camera)
+  land.draw_fence(pen, camera, @orchard, 90, daylight)
+}
 
+fn Scene.draw_air(self, pen: Pen, camera: Camera, opacity: F64) {
   pen.save()
   land.clip_to_rim(pen, camera, @orchard)
-  @mist.draw(pen, camera, 1.0)
+  @mist.draw(pen, camera, opacity)
+  @trickles.draw(pen, camera, @seconds, opacity)
   pen.restore()
-
-  @blanket.draw(pen, camera, @fields.high, @seconds, 1.0)
-  @draw_rows(pen, camera, night, daylight)
-  land.draw_fence(pen, camera, @orchard, 90, daylight)
+  wind.draw_wedge(pen, camera, @orchard, @rotor, opacity)
+  @blanket.draw(pen, camera, @fields.high, @seconds, opacity)
 }
 
 fn Scene.draw_backdrop(edit self, pen: Pen, camera: Camera, progress: F64, daylight: F64) {
@@ -95,6 +116,12 @@ fn Scene.draw_rows(edit self, pen: Pen, camera: Camera, night: Night, daylight: 
     if i == grid.plots.size / 2 { tower.draw(pen, camera, middle, @rotor, daylight) }
     foot = camera.on_ground(@orchard, Point { x: F64(plot.cell.x), y: F64(plot.cell.y) })
     look = Look.of(night.trees[i], i, camera, daylight, 0.0)
-    trees.draw(pen, edit @sprites[i], look, foot, 0.0)
+    trees.draw(
+      pen,
+      edit @sprites[i],
+      look,
+      foot,
+      wind.lean(@rotor, F64(plot.cell.bearing()), @seconds),
+    )
   }
 }

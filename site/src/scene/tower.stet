@@ -1,15 +1,27 @@
 // The fan on its tower.
 import browser
 import math { pi, tau }
+import ../rules/fan { Fan }
 import ./brush { Pen }
 import ./camera { Camera, Point, spot_at }
-import ./color { Color, hex }
+import ./color { Color, blend, hex }
 
 // `heading` is in degrees, `spin` is the blades' angle in radians, and `power` runs from 0 while
 // the fan idles round to 1 at full blast.
 pub data Rotor { heading: F64 = 0.0, spin: F64 = 0.0, power: F64 = 0.0 }
 
 const blade_length = 1.55
+
+// How many degrees clockwise the bearing is from the heading, from −180 to 180.
+pub fn Rotor.turn_to(self, bearing: F64) -> F64 {
+  (bearing - @heading + 180.0).floor_mod(360.0) - 180.0
+}
+
+// The rules move the fan in ticks, and this smooths that out over the frames between them.
+pub fn Rotor.follow(edit self, fan: Fan, seconds: F64) {
+  @heading += @turn_to(F64(fan.heading)) * (1.0 - (-22.0 * seconds).exp())
+  @power = blend(@power, if fan.is_held { 1.0 } else { 0.0 }, 1.0 - (-10.0 * seconds).exp())
+}
 
 pub fn draw(pen: Pen, camera: Camera, foot: Point, rotor: Rotor, daylight: F64) {
   steel = hex(0xaab4dc).toward(hex(0xf7f4ec), daylight)
@@ -83,7 +95,10 @@ fn draw_blades(pen: Pen, camera: Camera, rotor: Rotor, steel: Color) {
 }
 
 fn on_disc(camera: Camera, rotor: Rotor, angle: F64, reach: F64) -> Point {
-  (ahead, aside) = (spot_at(rotor.heading, 0.6), spot_at(rotor.heading + 90.0, reach * angle.cos()))
-  level = camera.overhead(Point { x: ahead.x + aside.x, y: ahead.y + aside.y })
+  (ahead, aside) = (spot_at(rotor.heading, 0.6), spot_at(rotor.heading + 90.0, 1.0))
+
+  // The disc is never drawn quite edge on, where it would vanish.
+  (width, out) = (max(aside.x.abs(), 0.25).copysign(aside.x), reach * angle.cos())
+  level = camera.overhead(Point { x: ahead.x + out * width, y: ahead.y + out * aside.y })
   Point { x: level.x, y: level.y - reach * angle.sin() * camera.scale }
 }
