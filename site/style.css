@@ -90,3 +90,19 @@ h1 { font-size: 2rem; font-weight: 500; line-height: 1.05 }
 dialog.pause { display: grid; gap: 0.6rem; width: 19rem; background: #141b3a; text-align: center }
 dialog.pause > * { margin: 0 }
 dialog.pause button { height: 2.6rem }
+
+.best { display: flex; align-items: center; gap: 0.5rem }
+.best small { color: var(--dim); font-variant-numeric: tabular-nums }
+.stars { display: inline-flex; gap: 0.1em; color: #59618a }
+.stars span { display: flex }
+.stars svg { width: 1em; height: 1em }
+.stars .earned { color: #ffd166 }
+.stars .earned svg { fill: currentColor }
+
+.place:focus { outline: none }
+.score { display: grid; gap: 0.4rem }
+.score .stars { font-size: 1.8rem }
+#peaches { color: var(--warm); font: 1.3rem var(--font-heading) }
+#peaches strong { font-size: 3.4rem; font-weight: 500; line-height: 1 }
+.verdict { display: grid; gap: 0.3rem; color: var(--dim) }
+.buttons > button:not(.primary) { border: 1px solid var(--line); background: #ffffff12 }

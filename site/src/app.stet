@@ -2,6 +2,7 @@ import ./controls { HoldArea, PauseMenu }
 import ./dusk { Dusk }
 import ./game
 import ./stage { Stage }
+import ./sunrise { Sunrise }
 import ./watch { Watch }
 
 view Page() {
@@ -11,9 +12,12 @@ view Page() {
     on.keyup={controls.release_key(event)}
   >
     <section class="panel">
-      match game.phase {
-        :dusk => <Dusk/>
-        :night | :paused | :morning => <Watch/>
+      if game.harvest is some(harvest) {
+        <Sunrise harvest={harvest}/>
+      } else if game.phase == :dusk {
+        <Dusk/>
+      } else {
+        <Watch/>
       }
     </section>
     <HoldArea class="stage"><Stage/></HoldArea>

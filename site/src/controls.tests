@@ -92,7 +92,7 @@ test "a paused night can be started over, or left for another" {
   expect text_of(tab, "h1, #clock, #warm-layer") == "Thin Blanket|10:00 pm|3.5°"
   tab.click("Pause")
   tab.click("Choose a night")
-  tab.click("Black Frost")
+  tab.click(css(".nights span", text: "Black Frost"))
   tab.click("Start the night")
   expect text_of(tab, "h1, #clock, #warm-layer") == "Black Frost|10:00 pm|7.0°"
 }

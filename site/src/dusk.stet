@@ -1,6 +1,8 @@
 // The panel before a night begins.
 import ./game
+import ./records
 import ./rules/orchard { orchards }
+import ./stars { Stars }
 
 pub view Dusk() {
   <h1>"Frost in the Peach Orchard"</h1>
@@ -13,7 +15,11 @@ pub view Dusk() {
   <div class="nights" role="group" aria-label="Nights">
     for orchard in orchards {
       <button aria-pressed={orchard == game.night.orchard} on.click={game.choose(orchard)}>
-        {orchard.name}
+        <span>{orchard.name}</span>
+        <span class="best">
+          if records.best(orchard.name) is some(best) { <small>{best.with_commas()}</small> }
+          <Stars goals={orchard.goals} peaches={records.best(orchard.name) else 0}/>
+        </span>
       </button>
     }
   </div>

@@ -1,28 +1,43 @@
 // The state of the game, and the clock that drives it.
+import ./records
+import ./rules/harvest { Harvest, pick }
 import ./rules/night { Night }
 import ./rules/orchard { Orchard, orchards }
 
 // A night takes 72 seconds to play.
 const tick_milliseconds = 50.0
 
-pub type Phase = dusk | night | paused | morning
+const ripening_milliseconds = 4500.0
+
+pub type Phase = dusk | night | paused | ripening | morning
 
 // Something that's holding the button down. The fan is held until they've all let go.
 pub type Grip = key(Text) | pointer(Int)
 
 pub var phase = Phase.dusk
 pub var night = Night(orchards[0])
+
+// The same night with nobody touching the fan, to compare with at sunrise.
+pub var left_alone = Night(orchards[0])
+
 var grips = Set<Grip>()
 
+// This runs from 0 at sunrise to 1 when the peaches are ripe.
+pub var ripeness = 0.0
+pub var is_new_best = false
+
+pub live harvest: Harvest? = pick(@night)
 pub live is_held = not @grips.is_empty()
 
 pub fn choose(orchard: Orchard) {
   @night = Night(orchard)
+  @left_alone = @night
+  @ripeness = 0.0
   enter(:dusk)
 }
 
 pub fn start() {
-  if @night.tick() > 0 { @night = Night(@night.orchard) }
+  if @night.tick() > 0 { choose(@night.orchard) }
   enter(:night)
 }
 
@@ -59,7 +74,24 @@ task pass_the_night {
     while owed >= tick_milliseconds {
       owed -= tick_milliseconds
       @night.advance(@is_held)
+      @left_alone.advance(false)
     }
+  }
+
+  if @harvest is some(harvest) {
+    @is_new_best = records.add(@night.orchard.name, harvest.peaches)
+  }
+
+  enter(:ripening)
+}
+
+task ripen {
+  run while @phase == :ripening
+
+  sunrise = await Window.next_frame()
+  while @ripeness < 1.0 {
+    now = await Window.next_frame()
+    @ripeness = min((now - sunrise) / ripening_milliseconds, 1.0)
   }
 
   enter(:morning)

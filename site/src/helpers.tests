@@ -39,7 +39,7 @@ pub fn start_night(name: Str = "Home Hollow", is_calm: Bool = false) -> BrowserT
   tab = open_tab("/")
   tab.set_reduced_motion(is_calm)
   tab.set_frame_rate(4)
-  tab.click(name)
+  tab.click(css(".nights span", text: name))
   tab.click("Start the night")
   tab
 }
@@ -55,3 +55,5 @@ pub fn replay(orchard: Orchard, spells: [(Int, Bool)]) -> Night {
 
   night
 }
+
+pub fn is_peach(color: TestColor) -> Bool { color.r > 200 and color.r > color.g > color.b + 30 }

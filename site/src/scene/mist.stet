@@ -13,8 +13,9 @@ const rows = 160
 
 const by_temperature = [
   (-4.0, hex(0xffffff, alpha: 0.92)),
-  (-2.04, hex(0xc4e0ff, alpha: 0.7)),
-  (-1.96, hex(0x7fb0f5, alpha: 0.44)),
+  (-2.8, hex(0xcfe6ff, alpha: 0.76)),
+  (-2.04, hex(0xaed4ff, alpha: 0.62)),
+  (-1.96, hex(0x6fa0f0, alpha: 0.38)),
   (-1.4, hex(0x5f8ce6, alpha: 0.22)),
   (0.6, hex(0x6f96e8, alpha: 0.13)),
   (1.3, hex(0x6f96e8, alpha: 0.0)),

@@ -59,20 +59,22 @@ pub fn Scene.animate(edit self, night: Night, fan: Fan, seconds: F64, is_calm: B
     @fields = fields
   }
 
-  @rotor.follow(fan, seconds)
+  // The engine stops at sunrise.
+  @rotor.follow(Fan { ..fan, is_held: fan.is_held and not night.is_over() }, seconds)
   if is_calm { return }
   @seconds += seconds
-  @rotor.spin += blend(7.0, 26.0, @rotor.power) * seconds
-  @wind.blow(@orchard, @fields, @rotor, seconds)
+  @rotor.spin += blend(if night.is_over() { 0.4 } else { 7.0 }, 26.0, @rotor.power) * seconds
+  @wind.carry(seconds)
+  if not night.is_over() { @wind.blow(@orchard, @fields, @rotor, seconds) }
   @petals.fall(night, seconds)
 }
 
-pub fn Scene.draw(edit self, pen: Pen, camera: Camera, night: Night) {
+pub fn Scene.draw(edit self, pen: Pen, camera: Camera, night: Night, ripeness: F64) {
   progress = in_steps(F64(night.tick()) / F64(night_ticks), 360.0)
-  daylight = 0.35 * ease(progress, 0.85, 1.0)
+  daylight = blend(0.4 * ease(progress, 0.82, 1.0), 1.0, ease(ripeness, 0.0, 0.7))
   @draw_backdrop(pen, camera, progress, daylight)
-  @draw_air(pen, camera, 1.0)
-  @draw_rows(pen, camera, night, daylight)
+  if ripeness < 0.4 { @draw_air(pen, camera, ease(ripeness, 0.4, 0.0)) }
+  @draw_rows(pen, camera, night, daylight, ripeness)
   @petals.draw(pen, camera, @orchard)
   @wind.draw(pen, camera)
   land.draw_fence(pen, camera, @orchard, 90, daylight)
@@ -110,12 +112,19 @@ fn Scene.draw_backdrop(edit self, pen: Pen, camera: Camera, progress: F64, dayli
 }
 
 // The plots are listed from north to south, which is from back to front.
-fn Scene.draw_rows(edit self, pen: Pen, camera: Camera, night: Night, daylight: F64) {
+fn Scene.draw_rows(
+  edit self,
+  pen: Pen,
+  camera: Camera,
+  night: Night,
+  daylight: F64,
+  ripeness: F64,
+) {
   middle = camera.on_ground(@orchard, Point { x: 0.0, y: 0.0 })
   for i, plot in grid.plots {
     if i == grid.plots.size / 2 { tower.draw(pen, camera, middle, @rotor, daylight) }
     foot = camera.on_ground(@orchard, Point { x: F64(plot.cell.x), y: F64(plot.cell.y) })
-    look = Look.of(night.trees[i], i, camera, daylight, 0.0)
+    look = Look.of(night.trees[i], i, camera, daylight, ripeness)
     trees.draw(
       pen,
       edit @sprites[i],

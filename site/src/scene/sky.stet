@@ -56,7 +56,7 @@ fn draw_moon(pen: Pen, camera: Camera, horizon: F64, progress: F64, darkness: F6
 
 fn draw_sun(pen: Pen, camera: Camera, horizon: F64, daylight: F64) {
   if daylight <= 0.0 { return }
-  at = Point { x: camera.width * 0.87, y: horizon - blend(-2.0, 5.2, daylight) * camera.scale }
+  at = Point { x: camera.width * 0.87, y: horizon - blend(-3.6, 5.2, daylight) * camera.scale }
   brush.glow(pen, at, 10.0 * camera.scale, hex(0xffd592, alpha: 0.85 * ease(daylight, 0.0, 0.5)))
   pen.begin_path()
   brush.dot(pen, at.x, at.y, 0.95 * camera.scale)

@@ -19,9 +19,12 @@ pub type Wind { streaks: List<Streak> = [], owed: F64 = 0.0, rng: Rng }
 
 pub fn Wind.new() -> Wind { Wind { rng: random.new(1) } }
 
-pub fn Wind.blow(edit self, orchard: Orchard, fields: Fields, rotor: Rotor, seconds: F64) {
+pub fn Wind.carry(edit self, seconds: F64) {
   for edit streak in @streaks { streak.progress += seconds / flight_seconds }
-  @streaks.retain(streak => streak.progress < 1.2)
+  @streaks.retain(streak => streak.progress < 1.12)
+}
+
+pub fn Wind.blow(edit self, orchard: Orchard, fields: Fields, rotor: Rotor, seconds: F64) {
   @owed += seconds * blend(14.0, 170.0, rotor.power)
   while @owed >= 1.0 {
     @owed -= 1.0
@@ -61,13 +64,15 @@ fn Streak.place(self, camera: Camera, progress: F64) -> Point {
 
 // The wedge is what the player aims with. Its layers make it brightest where the draft is.
 pub fn draw_wedge(pen: Pen, camera: Camera, orchard: Orchard, rotor: Rotor, opacity: F64) {
-  light = hex(0xffe2b8).toward(hex(0xffa652), rotor.power).faded(opacity)
+  light = hex(0xffc478).toward(hex(0xff9638), rotor.power).faded(opacity)
   for part in [0.3, 0.6, 0.9] {
     outline = wedge(camera, orchard, rotor.heading, part * F64(half_width))
-    brush.fill_shape(pen, outline, light.faded(blend(0.06, 0.1, rotor.power)))
+    brush.fill_shape(pen, outline, light.faded(blend(0.07, 0.11, rotor.power)))
   }
 
-  brush.stroke(pen, light.faded(blend(0.5, 0.9, rotor.power)), 1.0 + rotor.power)
+  // The dark line under the bright one keeps the outline clear on white frost.
+  brush.stroke(pen, hex(0x5a2a10, alpha: 0.4 * opacity), 3.4 + rotor.power)
+  brush.stroke(pen, light, 1.4 + rotor.power)
 }
 
 fn wedge(camera: Camera, orchard: Orchard, heading: F64, spread: F64) -> List<Point> {

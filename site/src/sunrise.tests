@@ -1,0 +1,57 @@
+import test_tabs { css, wait }
+import ./helpers { count_in_crown, is_peach, replay, start_night, text_of }
+import ./scene/camera { Point }
+
+with test_tabs
+
+test "the verdict says which way the player's help went" {
+  expect compare(2100, 1000) == "That's 1,100 more than the fan would have saved by itself."
+  expect compare(990, 1000) == "That's 10 fewer than the fan would have saved by itself."
+}
+
+test "a night left alone ripens on the knoll only, and doesn't replace a better record" {
+  set_time_limit(4m)
+  tab = start_night()
+  tab.store(:local, "records", `{"best":{"Home Hollow":2000}}`)
+  wait(77s)
+  peaches = replay(orchards[0], [(72, false)]).blossoms()
+  expect text_of(tab, "#peaches") == "{peaches.with_commas()} peaches"
+  expect tab.texts(css(".verdict p")) == [
+    "That's just what the fan would have saved by itself.",
+    "{1800 - peaches} more would earn the next star.",
+    "Your best here is 2,000.",
+  ]
+  expect tab.attribute(css(".score .stars"), "aria-label") == "0 of 3 stars"
+  expect count_in_crown(tab, orchards[0], Point { x: -5.0, y: -3.0 }, is_peach) > 3
+  expect count_in_crown(tab, orchards[0], Point { x: 5.0, y: 3.0 }, is_peach) == 0
+
+  tab.click("Next night")
+  expect text_of(tab, ".nights [aria-pressed=true]") == "Twin Bowls"
+  expect text_of(tab, ".nights small") == "2,000" and tab.count(css(".nights .earned")) == 2
+}
+
+test "holding on through sunrise presses nothing, and a new record outlasts a reload" {
+  set_time_limit(4m)
+  tab = start_night("Black Frost")
+  tab.store(:local, "records", `{"best":{"Black Frost":5}}`)
+  wait(57s)
+  tab.key_down("space")
+  wait(2s)
+  tab.key_up("space")
+  wait(12s)
+  tab.key_down("space")
+  wait(2s)
+  expect not tab.is_visible("Try again")
+  wait(4s)
+  tab.key_up("space")
+  peaches = replay(orchards[4], [(57, false), (2, true), (12, false), (1, true)]).blossoms()
+  expect text_of(tab, "#peaches") == "{peaches} peaches"
+  gain = peaches - replay(orchards[4], [(72, false)]).blossoms()
+  expect tab.is_visible("That's {gain} more than the fan would have saved by itself.")
+  expect tab.is_visible("That's your best here yet.") and tab.is_visible("Choose a night")
+
+  tab.click("Try again")
+  expect text_of(tab, "h1, #clock, #blossoms") == "Black Frost|10:00 pm|2,400"
+  tab.reload()
+  expect text_of(tab, ".nights small") == "{peaches}"
+}
