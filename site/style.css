@@ -106,3 +106,40 @@ dialog.pause button { height: 2.6rem }
 #peaches strong { font-size: 3.4rem; font-weight: 500; line-height: 1 }
 .verdict { display: grid; gap: 0.3rem; color: var(--dim) }
 .buttons > button:not(.primary) { border: 1px solid var(--line); background: #ffffff12 }
+
+.report {
+  grid-area: stage;
+  z-index: 1;
+  min-height: 0;
+  padding: 0.6rem 1.4rem 1rem;
+  overflow-y: auto;
+  background: linear-gradient(#141a3a, #2b2145 65%, #4a2c45);
+  animation: appear 0.8s;
+}
+
+@keyframes appear { from { opacity: 0 } }
+
+.report.clear { background: linear-gradient(#141a3a 3.3rem, transparent 3.3rem) }
+.report [role="tablist"] { border: none; box-shadow: none }
+.report [role="tabpanel"] { max-width: 70rem; margin: 0.8rem auto 0 }
+.report h2 { font: 500 1.35rem var(--font-heading) }
+.report p, .panel p { margin: 0 }
+.report figure { margin: 0 }
+.report figcaption { color: var(--ink) }
+.report figcaption p { color: var(--dim); font-size: 0.9rem }
+
+.maps { display: grid; grid-template-columns: 1fr 1fr; gap: 1.2rem; text-align: center }
+.maps figure { display: grid; grid-template-rows: 1fr auto; justify-items: center; gap: 0.4rem }
+.map { position: relative; width: min(100%, max(22rem, 100dvh - 22.5rem)); aspect-ratio: 1 }
+.map > * { position: absolute; inset: 0; width: 100%; height: 100% }
+.map canvas { border-radius: 50% }
+.map svg { overflow: visible }
+.map .fan { fill: var(--dim) }
+.tree { cursor: pointer; text-anchor: middle }
+.tree rect { fill: transparent }
+.tree.chosen rect { fill: #ffffff21; stroke: #fff; stroke-width: 0.08 }
+.tree .full-crop { fill: none; stroke: #ffb06666; stroke-width: 0.05 }
+.tree .peach { fill: #ff9d5c }
+.tree .count { fill: var(--ink); font-size: 0.7px }
+.tree .temperature { fill: #0a1030; font-size: 0.68px; font-weight: 600 }
+.tree .time { fill: #c6cdea; font-size: 0.6px }

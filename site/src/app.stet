@@ -1,6 +1,7 @@
 import ./controls { HoldArea, PauseMenu }
 import ./dusk { Dusk }
 import ./game
+import ./report { Report }
 import ./stage { Stage }
 import ./sunrise { Sunrise }
 import ./watch { Watch }
@@ -21,6 +22,7 @@ view Page() {
       }
     </section>
     <HoldArea class="stage"><Stage/></HoldArea>
+    if game.phase == :morning and game.harvest is some(harvest) { <Report harvest={harvest}/> }
     if game.phase == :paused { <PauseMenu/> }
   </main>
 }

@@ -33,7 +33,7 @@ pub view Sunrise(harvest: Harvest) {
 }
 
 view Choices(orchard: Orchard) {
-  next = orchards.get(place_of(orchard) + 1)
+  next: read Orchard? = orchards.get(place_of(orchard) + 1)
 
   <div class="buttons">
     <button on.click={game.start()}>"Try again"</button>

@@ -22,6 +22,8 @@ test "a night left alone ripens on the knoll only, and doesn't replace a better 
     "Your best here is 2,000.",
   ]
   expect tab.attribute(css(".score .stars"), "aria-label") == "0 of 3 stars"
+  tab.click("The orchard")
+  wait(250ms)
   expect count_in_crown(tab, orchards[0], Point { x: -5.0, y: -3.0 }, is_peach) > 3
   expect count_in_crown(tab, orchards[0], Point { x: 5.0, y: 3.0 }, is_peach) == 0
 

@@ -48,15 +48,20 @@ fn grass_color(patch: Patch, west: Patch, north: Patch, grain: F64) -> Color {
   (rise_east, rise_south) = (patch.meters - west.meters, patch.meters - north.meters)
   light = 9.0 * rise_east - 5.0 * rise_south + 0.09 * (grain - 0.5)
 
-  // The soil shows along each row of trees, and there's a contour line at every half meter.
+  // The soil shows along each row of trees.
   soil = 1.0 - ease(((patch.y + 1.5).floor_mod(3.0) - 1.5).abs(), 0.2, 0.6)
-  to_contour = ((patch.meters + 0.25).floor_mod(0.5) - 0.25).abs()
-  contour = 1.0 - ease(to_contour / (rise_east.hypot(rise_south) + 0.0001), 0.2, 1.1)
 
   along(grass_by_height, patch.meters)
     .toward(hex(0x6e5c3c), 0.3 * soil * (1.0 - ease(patch.x.hypot(patch.y), 10.4, 11.2)))
-    .toward(hex(0xeaf5c8), 0.38 * contour)
+    .toward(hex(0xeaf5c8), 0.38 * contour(patch, west, north))
     .toward(if light > 0.0 { hex(0xfffbd0) } else { hex(0x0c2420) }, min(light.abs(), 0.5))
+}
+
+// How much of a pixel is covered by a contour line. There's one at every half meter.
+pub fn contour(patch: Patch, west: Patch, north: Patch) -> F64 {
+  rise = (patch.meters - west.meters).hypot(patch.meters - north.meters)
+  to_line = ((patch.meters + 0.25).floor_mod(0.5) - 0.25).abs()
+  1.0 - ease(to_line / (rise + 0.0001), 0.2, 1.1)
 }
 
 // Stretches a picture that was made from a survey over the land.
