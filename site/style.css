@@ -143,3 +143,44 @@ dialog.pause button { height: 2.6rem }
 .tree .count { fill: var(--ink); font-size: 0.7px }
 .tree .temperature { fill: #0a1030; font-size: 0.68px; font-weight: 600 }
 .tree .time { fill: #c6cdea; font-size: 0.6px }
+
+.plot { position: relative; height: 7rem; border-radius: 4px; background: #ffffff0a }
+.plot svg { display: block; width: 100%; height: 100% }
+.plot polyline { fill: none; stroke: var(--tone); stroke-width: 2; vector-effect: non-scaling-stroke }
+.plot polyline.alone { stroke-width: 1.2 }
+.plot .frost { fill: #7cc6ff30 }
+.plot .held { fill: var(--tone) }
+.plot .zero { stroke: var(--line); vector-effect: non-scaling-stroke }
+.level { position: absolute; left: 0.35rem; color: var(--ice); font-size: 0.72rem }
+.level.zero { left: auto; right: 0.35rem; color: var(--dim); translate: 0 -100% }
+.hours { display: flex; justify-content: space-between; color: var(--dim); font-size: 0.75rem }
+.hours span { display: flex; justify-content: center; width: 0; white-space: nowrap }
+.hours :first-child { justify-content: start }
+.hours :last-child { justify-content: end }
+.actual { --tone: var(--blossom) }
+.alone { --tone: #8f98c4 }
+.held { --tone: #ffb06640 }
+
+.dot {
+  position: absolute;
+  width: 10px;
+  height: 10px;
+  border-radius: 50%;
+  background: #fff;
+  translate: -50% -50%;
+}
+
+#diary { margin-top: 0.8rem }
+#diary .plot { height: 9rem }
+#diary figcaption { display: flex; flex-wrap: wrap; align-items: center; gap: 0.4rem 0.8rem; margin-bottom: 0.5rem }
+#diary select { width: auto; background-color: #1d2348 }
+#tree-story { flex: 1 0 20rem; max-width: 100%; color: var(--ink) }
+.key { display: flex; flex-wrap: wrap; gap: 0 0.9rem; margin: 0; padding: 0; color: var(--dim); font-size: 0.8rem }
+.key li { display: flex; align-items: center; gap: 0.35rem; margin: 0 }
+.key li::before { content: ""; width: 0.9rem; height: 2px; background: var(--tone) }
+.key .held::before { height: 0.8rem }
+
+.ledger { display: grid; gap: 0.6rem; max-width: 38rem; margin-inline: auto }
+.ledger > p { color: var(--dim) }
+.ledger > div { max-height: calc(100dvh - 8.5rem); border-radius: var(--radius) }
+.ledger :is(th, td) { padding-inline-end: 1rem; background: #141a3a }

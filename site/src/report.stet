@@ -1,10 +1,13 @@
 // The morning's report, which lies over the sunlit orchard.
 import widgets/tabs
+import ./diary { Diary }
+import ./ledger { Ledger }
 import ./maps { Maps }
 import ./rules/harvest { Harvest }
 
 table Sheet | title: Str {
   maps      | "Maps"
+  ledger    | "Every tree"
   orchard   | "The orchard"
 }
 
@@ -23,7 +26,12 @@ pub view Report(harvest: Harvest) {
       view label(item) { {item.title} }
     </tabs.Tabs>
     <tabs.Panel id="report">
-      if @sheet == :maps { <Maps harvest={harvest} chosen={edit @chosen}/> }
+      if @sheet == :maps {
+        <Maps harvest={harvest} chosen={edit @chosen}/>
+        <Diary harvest={harvest} chosen={edit @chosen}/>
+      } else if @sheet == :ledger {
+        <Ledger harvest={harvest}/>
+      }
     </tabs.Panel>
   </section>
 }

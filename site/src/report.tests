@@ -30,19 +30,61 @@ fn check_maps(tab: BrowserTab, night: Night) {
   expect text_of(tab, ".chosen .temperature") == words.tenths(lows(night).min() else 0)
   tab.click(css("#cold-map .tree:nth-of-type(7)"))
   expect tab.attribute(css("#harvest-map .chosen"), "transform") == "translate(-8 -6)"
-  radius = tab.attribute(css("#harvest-map .chosen .peach"), "r")?.to_float() else 0.0
+  radius = number_in(tab, "#harvest-map .chosen .peach", "r")
   expect (40.0 * (radius / 0.92).powi(2)).is_near(F64(peaches(night)[6]), 0.01)
+}
+
+fn number_in(tab: BrowserTab, selector: Str, name: Str) -> F64 {
+  tab.attribute(css(selector), name)?.to_float() else panic("{selector} has no {name}")
+}
+
+fn check_line(tab: BrowserTab, selector: Str, readings: [Int]) {
+  points = (tab.attribute(css(selector), "points") else "").words().list()
+  expect points.size == 1441
+  for tick, point in points {
+    (x, y) = point.cut(',')
+    expect x == "{tick}" and (y?.to_float() else 99.0).is_near(-F64(readings[tick]) / 1e6, 0.006)
+  }
+}
+
+fn check_diary(tab: BrowserTab, night: Night, alone: Night) {
+  tab.type("Tree", "Tree E1")
+  expect tab.attribute(css("#cold-map .chosen"), "transform") == "translate(-9 3)"
+  (low, tick) = (lows(night)[35], low_ticks(night)[35])
+  expect text_of(tab, "#tree-story")
+    == "{peaches(night)[35]} peaches. It was coldest at {words.clock(tick)}, at {words.degrees(low)}."
+  check_line(tab, "polyline.actual", night.trees[35].readings)
+  check_line(tab, "polyline.alone", alone.trees[35].readings)
+  expect (number_in(tab, "rect.held", "x"), number_in(tab, "rect.held", "width")) == (440.0, 40.0)
+
+  (plot, dot) = (tab.bounding_box(css("#diary .plot")), tab.bounding_box(css("#diary .dot")))
+  expect (dot.x + dot.width / 2.0).is_near(plot.x + plot.width * F64(tick) / 1440.0, 1.0)
+  expect (dot.y + dot.height / 2.0).is_near(
+    plot.y + plot.height * (4.5 - F64(low) / 1e6) / 10.0,
+    1.0,
+  )
+}
+
+fn check_ledger(tab: BrowserTab, night: Night) {
+  tab.click("Every tree")
+  (low, tick) = (lows(night)[0], low_ticks(night)[0])
+  expect tab.texts(css(".ledger td"))[..4]
+    == ["A1", "{peaches(night)[0]}", words.degrees(low), words.clock(tick)]
+  tab.click("Coldest")
+  expect tab.texts(css(".ledger td"))[2] == words.degrees(lows(night).min() else 0)
 }
 
 // A whole night is slow to play, so one night serves for every part of the report.
 test "the report shows what happened to every tree" {
   set_time_limit(4m)
   tab = start_night("Dry Creek")
-  wait(20s)
+  wait(22s)
   tab.key_down("space")
   wait(2s)
   tab.key_up("space")
-  wait(55s)
-  night = replay(orchards[2], [(20, false), (2, true), (50, false)])
+  wait(53s)
+  night = replay(orchards[2], [(22, false), (2, true), (48, false)])
   check_maps(tab, night)
+  check_diary(tab, night, replay(orchards[2], [(72, false)]))
+  check_ledger(tab, night)
 }

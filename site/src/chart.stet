@@ -1,0 +1,51 @@
+// A chart of temperature through the night. Inside it, x is in ticks and y is in degrees below zero,
+// so it stretches to any size. Its labels are HTML, which doesn't stretch.
+import ./rules/tree { frost_point }
+import ./rules/units { celsius, night_ticks }
+
+// `top` and `bottom` are in degrees.
+pub data Scale { top: F64, bottom: F64 }
+
+// How far down the chart a temperature is, in percent.
+fn Scale.down(self, temperature: Int) -> F64 {
+  100.0 * (@top - celsius(temperature)) / (@top - @bottom)
+}
+
+// The dot marks one moment, as a tick and a temperature.
+pub view Chart(label: Str, scale: Scale, dot: (Int, Int), children: view()) {
+  frost = -celsius(frost_point)
+  <div class="chart">
+    <div class="plot">
+      <svg
+        viewBox="0 {-scale.top} {night_ticks} {scale.top - scale.bottom}"
+        preserveAspectRatio="none"
+        role="img"
+        aria-label={label}
+      >
+        <rect class="frost" y={frost} width={night_ticks} height={-scale.bottom - frost}/>
+        <line class="zero" x2={night_ticks}/>
+        children()
+      </svg>
+      <span class="level zero" style.top="{scale.down(0)}%">"0°"</span>
+      <span class="level" style.top="{scale.down(frost_point)}%">"frost, below −2°"</span>
+      <span
+        class="dot"
+        style.left="{100.0 * F64(dot.0) / F64(night_ticks)}%"
+        style.top="{scale.down(dot.1)}%"
+      ></span>
+    </div>
+    <div class="hours" aria-hidden="true">
+      for hour in ["10 pm", "12", "2", "4", "6 am"] { <span>{hour}</span> }
+    </div>
+  </div>
+}
+
+// A line through temperatures that are `spacing` ticks apart, beginning at dusk.
+pub view Line(temperatures: [Int], spacing: Int, ...polyline) {
+  points = List.filled_by(
+    temperatures.size,
+    i => "{i * spacing},{(-celsius(temperatures[i])).to_fixed(2)}",
+  )
+
+  <polyline points={points.join(" ")} .../>
+}
