@@ -184,3 +184,28 @@ dialog.pause button { height: 2.6rem }
 .ledger > p { color: var(--dim) }
 .ledger > div { max-height: calc(100dvh - 8.5rem); border-radius: var(--radius) }
 .ledger :is(th, td) { padding-inline-end: 1rem; background: #141a3a }
+
+.gauges dt { display: flex; align-items: center; gap: 0.5rem; font-size: 0.95rem }
+.bar { grid-column: 1 / -1; height: 5px; border-radius: 3px; overflow: hidden; background: var(--line) }
+.bar span { display: block; height: 100%; background: var(--tone) }
+
+#forecast { margin: 0; --tone: var(--ink) }
+#forecast figcaption { margin: 0 0 0.4rem; color: var(--dim); font-size: 0.85rem }
+#forecast .plot { height: clamp(3.5rem, 11dvh, 6rem) }
+
+#advice {
+  display: flex;
+  align-items: center;
+  flex: none;
+  min-height: 4.4em;
+  margin-top: auto;
+  padding: 0.5em 0.9em;
+  border-radius: var(--radius);
+  background: #ffffff0d;
+  font-size: 1rem;
+  line-height: 1.35;
+}
+
+#advice.urgent { background: #7cc6ff2e; color: #d9f0ff }
+#advice.warm { background: #ffb06629; color: #ffdcb8 }
+#advice + .buttons { margin-top: 0 }

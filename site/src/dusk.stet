@@ -1,4 +1,5 @@
 // The panel before a night begins.
+import ./forecast { Forecast }
 import ./game
 import ./records
 import ./rules/orchard { orchards }
@@ -24,6 +25,7 @@ pub view Dusk() {
     }
   </div>
   <p class="story">{game.night.orchard.story}</p>
+  <Forecast orchard={game.night.orchard} tick={0}/>
   <div class="buttons">
     <button class="primary" autofocus on.click={game.start()}>"Start the night"</button>
   </div>

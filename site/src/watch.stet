@@ -1,26 +1,71 @@
 // The panel during the night.
 import ./controls
+import ./forecast { Forecast }
 import ./game
+import ./rules/advice { Advice, advise }
+import ./rules/grid
+import ./rules/tree { blossoms_per_tree, frost_point }
+import ./rules/units { from_celsius }
+import ./stars { Stars }
 import ./words
 
 pub view Watch() {
+  live advice = advise(game.night)
+
   <header>
     <h1 class="place">{game.night.orchard.name}</h1>
     <p id="clock">{words.clock(game.night.tick())}</p>
   </header>
+  <Gauges/>
+  <Forecast orchard={game.night.orchard} tick={game.night.tick()}/>
+  <p id="advice" role="status" class.urgent={@advice is :frost(_)} class.warm={@advice is :warming}>
+    {say(@advice)}
+  </p>
+  <controls.Buttons/>
+}
+
+// The warm layer's bar is empty when it's no warmer than the frost point.
+view Gauges() {
+  live blossoms = game.night.blossoms()
+  live warm_layer = game.night.warm_layer()
+  live freezing = game.night.freezing_count()
+
   <dl class="gauges">
     <div class="blossoms">
-      <dt>"Blossoms alive"</dt>
-      <dd id="blossoms">{game.night.blossoms().with_commas()}</dd>
+      <dt>"Blossoms " <Stars goals={game.night.orchard.goals} peaches={@blossoms}/></dt>
+      <dd id="blossoms">{@blossoms.with_commas()}</dd>
+      <Bar part={@blossoms} whole={grid.plots.size * blossoms_per_tree}/>
     </div>
     <div class="warmth">
       <dt>"Warm layer"</dt>
-      <dd id="warm-layer">{words.degrees(game.night.warm_layer())}</dd>
+      <dd id="warm-layer">{words.degrees(@warm_layer)}</dd>
+      <Bar
+        part={@warm_layer - frost_point}
+        whole={from_celsius(game.night.orchard.warm_layer) - frost_point}
+      />
     </div>
     <div class="freezing">
       <dt>"Trees freezing"</dt>
-      <dd id="freezing">{game.night.freezing_count()}</dd>
+      <dd id="freezing">{@freezing}</dd>
+      <Bar part={@freezing} whole={grid.plots.size}/>
     </div>
   </dl>
-  <controls.Buttons/>
+}
+
+view Bar(part: Int, whole: Int) {
+  <dd class="bar" aria-hidden="true">
+    <span style.width="{F64(1000 * max(part, 0) / whole) / 10.0}%"></span>
+  </dd>
+}
+
+fn say(advice: Advice) -> Text {
+  match advice {
+    :wait => "No frost near. Let the fan turn, and save the warmth."
+    :frost_near(direction) => "Frost is close in the {direction.name}. Get ready."
+    :frost(direction) => "Frost in the {direction.name}! Hold as the fan comes round to it."
+    :warming => "Warm air is coming down on the blossoms."
+    :not_needed => "Nothing needs warming this way. Let go."
+    :spent => "The warm layer is spent this way. Let go."
+    :all_lost => "Every blossom is lost."
+  }
 }

@@ -1,0 +1,49 @@
+// What an old hand would say about the night, just now.
+import ./fan { Bearing, angle_between, half_width }
+import ./grid
+import ./night { Night }
+import ./tree { frost_point }
+import ./units { degree }
+
+pub type Direction = north | northeast | east | southeast | south | southwest | west | northwest
+
+pub type Advice =
+  | wait
+  | frost_near(Direction)
+  | frost(Direction)
+  | warming
+  | not_needed
+  | spent
+  | all_lost
+
+// A tree that's colder than this will soon be freezing.
+const danger_point = frost_point + degree / 2
+
+// A tree that's warmer than this has no use for more warmth.
+const comfort_point = frost_point + 3 * degree / 2
+
+// The fan does little once the layer is no more than this much warmer than the trees.
+const useful_warmth = degree * 8 / 10
+
+const bearings: List<Bearing> = grid.plots.map(plot => plot.cell.bearing())
+
+pub fn advise(night: Night) -> Advice {
+  living = List.filled_by(night.trees.size, i => i).filter(i => night.trees[i].blossoms() > 0)
+  coldest = living.min_by(i => night.trees[i].temperature()) else return :all_lost
+  if night.fan.is_held { return judge_hold(night, living) }
+  (tree, direction) = (night.trees[coldest], direction_of(bearings[coldest]))
+  if tree.is_freezing() { return :frost(direction) }
+  if tree.temperature() < danger_point { :frost_near(direction) } else { :wait }
+}
+
+fn judge_hold(night: Night, living: [Int]) -> Advice {
+  ahead = living.filter(i => angle_between(night.fan.heading, bearings[i]) < half_width * 2 / 3)
+  if ahead.all(i => night.trees[i].temperature() > comfort_point) { return :not_needed }
+  warmth = ahead.sum(i => night.columns[grid.plots[i].cell.index()].warmth_overhead())
+  if warmth <= useful_warmth * ahead.size { :spent } else { :warming }
+}
+
+fn direction_of(bearing: Bearing) -> Direction { Direction.all[(bearing + 22) / 45 % 8] }
+
+expect [0, 22, 23, 135, 337, 338].map(bearing => direction_of(bearing).name)
+  == ["north", "north", "northeast", "southeast", "northwest", "north"]

@@ -1,0 +1,37 @@
+import test_tabs { BrowserTab, css, wait }
+import ./helpers { replay, start_night, text_of }
+import ./rules/orchard { orchards }
+
+with test_tabs
+
+fn fill_of(tab: BrowserTab, gauge: Str) -> F64 {
+  tab.bounding_box(css("{gauge} .bar span")).width / tab.bounding_box(css("{gauge} .bar")).width
+}
+
+test "the gauges, the forecast and the advice follow the night" {
+  set_time_limit(2m)
+  tab = start_night("Dry Creek")
+  expect text_of(tab, "#advice") == "No frost near. Let the fan turn, and save the warmth."
+  expect text_of(tab, "#forecast figcaption") == "Forecast: down to −3.2°, colder in hollows"
+  expect tab.attribute(css("#forecast polyline"), "points")?.contains(" 180,2.00 360,3.00 ") == true
+
+  wait(18s)
+  night = replay(orchards[2], [(18, false)])
+  alive = night.trees.sum(tree => tree.blossoms())
+  freezing = night.trees.count(tree => tree.readings[360] < -2_000_000 and tree.blossoms() > 0)
+  warmth = night.columns.sum(column => column.high) / 625
+  expect 0 < alive < 2400 and freezing > 0
+  expect text_of(tab, "#clock, #blossoms, #warm-layer, #freezing")
+    == "12:00 am|{alive.with_commas()}|{words.degrees(warmth)}|{freezing}"
+  expect fill_of(tab, ".blossoms").is_near(F64(alive) / 2400.0, 0.005)
+  expect fill_of(tab, ".warmth").is_near((F64(warmth) / 1e6 + 2.0) / 8.0, 0.005)
+  expect fill_of(tab, ".freezing").is_near(F64(freezing) / 60.0, 0.005)
+  expect text_of(tab, "#advice").starts_with("Frost in the ")
+
+  (plot, dot) = (tab.bounding_box(css("#forecast .plot")), tab.bounding_box(css("#forecast .dot")))
+  expect (dot.x + dot.width / 2.0).is_near(plot.x + plot.width / 4.0, 1.0)
+
+  tab.key_down("space")
+  wait(250ms)
+  expect text_of(tab, "#advice") == "Warm air is coming down on the blossoms."
+}
