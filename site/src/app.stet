@@ -2,9 +2,12 @@ import ./controls { HoldArea, PauseMenu }
 import ./dusk { Dusk }
 import ./game
 import ./report { Report }
+import ./speaker { Speaker, WebSpeaker }
 import ./stage { Stage }
 import ./sunrise { Sunrise }
 import ./watch { Watch }
+
+with Speaker = WebSpeaker {}
 
 view Page() {
   <main

@@ -3,12 +3,14 @@ import icons { Icon }
 import widgets/dialog
 import widgets/shortcuts
 import ./game
+import ./sound
 
-type Command = pause
+type Command = pause | mute
 
 const commands = [
   shortcuts.Command { id: Command.pause, label: "Pause", keys: "p" },
   shortcuts.Command { id: Command.pause, label: "Pause", keys: "escape" },
+  shortcuts.Command { id: Command.mute, label: "Sound on or off", keys: "m" },
 ]
 
 var listener = shortcuts.Listener()
@@ -19,8 +21,11 @@ pub fn press_key(event: KeyEvent) {
   if event.key == " " {
     event.prevent_default()
     game.hold(:key(event.key))
-  } else if @listener.press(event, commands) is some(:pause) {
-    game.pause()
+  } else if @listener.press(event, commands) is some(command) {
+    match command {
+      :pause => game.pause()
+      :mute => sound.toggle()
+    }
   }
 }
 
@@ -62,6 +67,7 @@ pub view Buttons() {
     <button class="icon" aria-label="Pause" on.click={game.pause()}>
       <Icon name={icons.pause}/>
     </button>
+    <sound.Switch/>
   </div>
 }
 
@@ -72,5 +78,6 @@ pub view PauseMenu() {
     <button class="primary" autofocus on.click={game.resume()}>"Resume"</button>
     <button on.click={game.start()}>"Start this night over"</button>
     <button on.click={game.choose(game.night.orchard)}>"Choose a night"</button>
+    <shortcuts.Sheet commands={commands}/>
   </dialog.Dialog>
 }

@@ -3,6 +3,7 @@ import ./forecast { Forecast }
 import ./game
 import ./records
 import ./rules/orchard { orchards }
+import ./sound
 import ./stars { Stars }
 
 pub view Dusk() {
@@ -28,5 +29,6 @@ pub view Dusk() {
   <Forecast orchard={game.night.orchard} tick={0}/>
   <div class="buttons">
     <button class="primary" autofocus on.click={game.start()}>"Start the night"</button>
+    <sound.Switch/>
   </div>
 }
