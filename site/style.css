@@ -59,11 +59,22 @@ h1 { font-size: 2rem; font-weight: 500; line-height: 1.05 }
 .nights button:hover { background: #ffffff12 }
 .nights button[aria-pressed="true"] { border-color: var(--warm); background: #ffb0661f }
 
-.buttons { display: flex; gap: 0.5rem; margin-top: auto }
+/* The buttons stay in view when the rest of the panel has to scroll. */
+.buttons {
+  position: sticky;
+  bottom: 0;
+  display: flex;
+  gap: 0.5rem;
+  margin-top: auto;
+  border-radius: var(--radius);
+  background: var(--night);
+  box-shadow: 0 1rem 0 1.4rem var(--night);
+}
+
 .buttons button { height: 3.25rem; font-size: 1.05rem }
-.buttons .icon { flex: none; width: 3.25rem }
+.buttons .icon { flex: none; width: 2.75rem; color: var(--ink) }
 .buttons > .primary, .hold { flex: 1 }
-.hold button { width: 100% }
+.hold button { width: 100%; padding-inline: 0.3rem }
 .hold button[aria-pressed="true"] { background: #ffe0b0; color: #2b1600; box-shadow: 0 0 2rem #ffb066aa }
 
 /* A long press mustn't scroll, select or open a menu. */
@@ -105,7 +116,7 @@ dialog.pause button { height: 2.6rem }
 #peaches { color: var(--warm); font: 1.3rem var(--font-heading) }
 #peaches strong { font-size: 3.4rem; font-weight: 500; line-height: 1 }
 .verdict { display: grid; gap: 0.3rem; color: var(--dim) }
-.buttons > button:not(.primary) { border: 1px solid var(--line); background: #ffffff12 }
+.buttons > button:not(.primary), .pause > button:not(.primary) { border: 1px solid var(--line); background: #ffffff12 }
 
 .report {
   grid-area: stage;
@@ -208,4 +219,53 @@ dialog.pause button { height: 2.6rem }
 
 #advice.urgent { background: #7cc6ff2e; color: #d9f0ff }
 #advice.warm { background: #ffb06629; color: #ffdcb8 }
-#advice + .buttons { margin-top: 0 }
+#advice + .buttons { margin-top: 0; box-shadow: none }
+
+.legend { display: grid; grid-template-columns: 1fr 1fr; gap: 0.3rem; margin: 0; padding: 0; color: var(--dim) }
+.legend li { display: flex; align-items: center; gap: 0.5rem; margin: 0 }
+.legend li::before { content: ""; width: 0.7rem; height: 0.7rem; border-radius: 50%; background: var(--tone) }
+.safe { --tone: #ff9cc2 }
+.chilled { --tone: #cbaddb }
+.dying { --tone: #7cc6ff }
+.dead { --tone: #6b4a3a }
+
+@media (max-height: 700px) {
+  .panel { gap: 0.7rem; padding: 1rem }
+  .legend { display: none }
+  .nights button { height: 2.1rem }
+}
+
+/* A phone, held either way, has room for just a row of gauges. */
+@media (max-height: 560px), (max-aspect-ratio: 1), (max-width: 560px) {
+  .panel { gap: 0.6rem; padding: 0.8rem 1rem }
+  h1 { font-size: 1.55rem }
+  .place, #clock { font-size: 1.2rem }
+  .legend { display: none }
+  .gauges { grid-template-columns: auto auto auto; gap: 0.8rem }
+  .gauges > div { grid-template-columns: 1fr; gap: 0; align-content: space-between }
+  .gauges dt { flex-wrap: wrap; gap: 0 0.3rem; font-size: 0.78rem }
+  .gauges dd { font-size: 1.2rem }
+  #advice { min-height: 3.5em; padding-block: 0.3em; font-size: 0.9rem }
+  #forecast .plot { height: 3.2rem }
+  .score { display: flex; flex-wrap: wrap; align-items: center; justify-content: space-between }
+  #peaches strong { font-size: 2.3rem }
+  .verdict { gap: 0 }
+}
+
+@media (max-height: 700px) and (max-aspect-ratio: 1), (max-height: 380px) {
+  .gauges + #forecast { display: none }
+}
+
+@media (max-aspect-ratio: 1), (max-width: 560px) {
+  .game { grid-template: "stage" minmax(0, 1fr) "panel" auto / minmax(0, 1fr); height: 100dvh }
+  .panel { max-height: 56dvh; border-right: none; border-top: 1px solid var(--line) }
+  .nights { grid-template-columns: 1fr 1fr }
+  .nights button { height: 2.4rem; padding-inline: 0.55rem; gap: 0.2rem }
+  .report { padding-inline: 0.6rem }
+}
+
+@media (max-width: 680px) {
+  .maps { grid-template-columns: 1fr }
+  .map { width: min(100%, 26rem) }
+  .best small { display: none }
+}

@@ -58,3 +58,16 @@ test "the wedge on the ground points where the fan is held" {
   expect color_at(tab, camera.on_ground(orchards[0], west)).r
     > color_at(tab, camera.on_ground(orchards[0], east)).r + 30
 }
+
+test "on a phone, held either way, the orchard and the button are both in view" {
+  (width, height) = each((360, 640), (844, 390))
+  tab = open_tab("/")
+  tab.resize(width, height)
+  for button in ["Start the night", "Hold to blow"] {
+    (box, scene) = (tab.bounding_box(button), tab.bounding_box(css("#scene")))
+    expect box.y + box.height <= F64(height) and not box.overlaps(scene) and scene.height > 250.0
+    expect not tab.overflows_horizontally(css("html"))
+    expect not tab.overflows_horizontally(css(".panel"))
+    tab.click(button)
+  }
+}

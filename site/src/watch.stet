@@ -18,6 +18,7 @@ pub view Watch() {
   </header>
   <Gauges/>
   <Forecast orchard={game.night.orchard} tick={game.night.tick()}/>
+  <Legend/>
   <p id="advice" role="status" class.urgent={@advice is :frost(_)} class.warm={@advice is :warming}>
     {say(@advice)}
   </p>
@@ -50,6 +51,15 @@ view Gauges() {
       <Bar part={@freezing} whole={grid.plots.size}/>
     </div>
   </dl>
+}
+
+view Legend() {
+  <ul class="legend" aria-label="What the blossoms' colors mean">
+    <li class="safe">"Safe"</li>
+    <li class="chilled">"Getting cold"</li>
+    <li class="dying">"Freezing"</li>
+    <li class="dead">"Lost for good"</li>
+  </ul>
 }
 
 view Bar(part: Int, whole: Int) {
