@@ -24,7 +24,7 @@ view Page() {
         <Watch/>
       }
     </section>
-    <HoldArea class="stage"><Stage/></HoldArea>
+    <HoldArea class="stage" on.click={if game.phase == :dusk { game.start() }}><Stage/></HoldArea>
     if game.phase == :morning and game.harvest is some(harvest) { <Report harvest={harvest}/> }
     if game.phase == :paused { <PauseMenu/> }
   </main>

@@ -8,8 +8,7 @@ import ./sound
 type Command = pause | mute
 
 const commands = [
-  shortcuts.Command { id: Command.pause, label: "Pause", keys: "p" },
-  shortcuts.Command { id: Command.pause, label: "Pause", keys: "escape" },
+  shortcuts.Command { id: Command.pause, label: "Pause or resume", keys: "p" },
   shortcuts.Command { id: Command.mute, label: "Sound on or off", keys: "m" },
 ]
 
@@ -17,15 +16,24 @@ var listener = shortcuts.Listener()
 
 // All night, Space is the fan's button wherever the focus is.
 pub fn press_key(event: KeyEvent) {
-  if game.phase != :night { return }
-  if event.key == " " {
+  if game.phase == :night and event.key == " " {
     event.prevent_default()
     game.hold(:key(event.key))
-  } else if @listener.press(event, commands) is some(command) {
-    match command {
-      :pause => game.pause()
-      :mute => sound.toggle()
-    }
+  } else if game.phase == :night and event.key == "Escape" {
+    // Otherwise the same press would close the menu that it opens.
+    event.prevent_default()
+    game.pause()
+  } else {
+    run_shortcut(event)
+  }
+}
+
+fn run_shortcut(event: KeyEvent) {
+  if event.repeat { return }
+  command = @listener.press(event, commands) else return
+  match command {
+    :pause => if game.phase == :paused { game.resume() } else { game.pause() }
+    :mute => sound.toggle()
   }
 }
 
@@ -72,7 +80,12 @@ pub view Buttons() {
 }
 
 pub view PauseMenu() {
-  <dialog.Dialog class="pause" aria-label="Paused" on.close={game.resume()}>
+  <dialog.Dialog
+    class="pause"
+    aria-label="Paused"
+    on.close={game.resume()}
+    on.keydown={run_shortcut(event)}
+  >
     <h2>"Paused"</h2>
     <p>"The frost will wait for you."</p>
     <button class="primary" autofocus on.click={game.resume()}>"Resume"</button>

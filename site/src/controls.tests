@@ -8,6 +8,7 @@ with test_tabs
 fn is_blowing(tab: BrowserTab) -> Bool { tab.attribute(css("#hold"), "aria-pressed") == "true" }
 
 test "each way of holding spends the warm layer just as the rules say" {
+  set_time_limit(2m)
   way = each("space", "enter", "#scene", "#hold")
   tab = start_night()
   wait(2s)
@@ -56,6 +57,29 @@ test "Space starts the night without holding the fan" {
   expect tab.is_visible("Hold to blow") and not is_blowing(tab)
 }
 
+test "Space or a press on the orchard starts the night that was just chosen" {
+  tab = open_tab("/")
+  tab.click(css(".nights span", text: "Twin Bowls"))
+  if each(true, false) { tab.press("space") } else { tab.click(css("#scene")) }
+  expect text_of(tab, "h1, #clock") == "Twin Bowls|10:00 pm" and not is_blowing(tab)
+}
+
+test "the keys that the pause menu lists work while it's open" {
+  tab = start_night()
+  tab.press("p")
+  tab.press("m")
+  expect tab.is_visible("Resume")
+  tab.press("p")
+  expect not tab.is_visible("Resume") and tab.attribute("Sound", "aria-pressed") == "false"
+}
+
+test "clicking and typing at random never breaks the page" {
+  set_time_limit(3m)
+  tab = open_tab("/")
+  tab.set_frame_rate(4)
+  tab.run_random_steps(40)
+}
+
 test "Space holds the fan even when the focus is on Pause" {
   tab = start_night()
   tab.focus("Pause")
@@ -66,6 +90,7 @@ test "Space holds the fan even when the focus is on Pause" {
 }
 
 test "pausing stops the clock, and drops a hold whose release is never heard" {
+  set_time_limit(2m)
   tab = start_night()
   tab.key_down("enter")
   wait(3s)

@@ -2,9 +2,15 @@
 import ./forecast { Forecast }
 import ./game
 import ./records
-import ./rules/orchard { orchards }
+import ./rules/orchard { Orchard, orchards }
 import ./sound
 import ./stars { Stars }
+
+// The focus moves on, so that Space starts the night that was just chosen.
+fn choose(orchard: Orchard) {
+  game.choose(orchard)
+  Window.focus("start")
+}
 
 pub view Dusk() {
   <h1>"Frost in the Peach Orchard"</h1>
@@ -16,7 +22,7 @@ pub view Dusk() {
   </p>
   <div class="nights" role="group" aria-label="Nights">
     for orchard in orchards {
-      <button aria-pressed={orchard == game.night.orchard} on.click={game.choose(orchard)}>
+      <button aria-pressed={orchard == game.night.orchard} on.click={choose(orchard)}>
         <span>{orchard.name}</span>
         <span class="best">
           if records.best(orchard.name) is some(best) { <small>{best.with_commas()}</small> }
@@ -28,7 +34,7 @@ pub view Dusk() {
   <p class="story">{game.night.orchard.story}</p>
   <Forecast orchard={game.night.orchard} tick={0}/>
   <div class="buttons">
-    <button class="primary" autofocus on.click={game.start()}>"Start the night"</button>
+    <button id="start" class="primary" autofocus on.click={game.start()}>"Start the night"</button>
     <sound.Switch/>
   </div>
 }

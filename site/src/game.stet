@@ -99,7 +99,7 @@ task ripen {
 
 task pause_when_away {
   loop {
-    await Window.wait_for(["blur"])
+    await Window.wait_for(["blur", "visibilitychange"])
     pause()
   }
 }
