@@ -24,7 +24,9 @@ view Page() {
         <Watch/>
       }
     </section>
-    <HoldArea class="stage" on.click={if game.phase == :dusk { game.start() }}><Stage/></HoldArea>
+    <HoldArea class="stage" on.click={if game.phase == :dusk { game.start() }}>
+      <Stage/>
+    </HoldArea>
     if game.phase == :morning and game.harvest is some(harvest) { <Report harvest={harvest}/> }
     if game.phase == :paused { <PauseMenu/> }
   </main>

@@ -1,5 +1,5 @@
-// A chart of temperature through the night. Inside it, x is in ticks and y is in degrees below zero,
-// so it stretches to any size. Its labels are HTML, which doesn't stretch.
+// A chart of temperature through the night. Inside it, x is in ticks and y is in degrees below
+// zero, so it stretches to any size. Its labels are HTML, which doesn't stretch.
 import ./rules/tree { frost_point }
 import ./rules/units { celsius, night_ticks }
 
@@ -14,6 +14,7 @@ fn Scale.down(self, temperature: Int) -> F64 {
 // The dot marks one moment, as a tick and a temperature.
 pub view Chart(label: Str, scale: Scale, dot: (Int, Int), children: view()) {
   frost = -celsius(frost_point)
+
   <div class="chart">
     <div class="plot">
       <svg

@@ -48,6 +48,7 @@ pub fn release_key(event: KeyEvent) {
 pub view HoldArea(children: view(), ...div) {
   <div
     ...
+    role="presentation"
     on.pointerdown={if event.button == 0 { game.hold(:pointer(event.id)) }}
     on.pointermove={}
     on.pointerup={game.let_go(:pointer(event.id))}

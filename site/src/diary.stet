@@ -9,6 +9,7 @@ const scale = Scale { top: 4.5, bottom: -5.5 }
 
 pub view Diary(harvest: Harvest, edit chosen: Int) {
   crop = harvest.crops[@chosen]
+
   <figure id="diary">
     <figcaption>
       <select aria-label="Tree" value={edit @chosen}>
@@ -26,7 +27,13 @@ pub view Diary(harvest: Harvest, edit chosen: Int) {
     </figcaption>
     <Chart label="The tree's temperature" scale={scale} dot={(crop.coldest_tick, crop.coldest)}>
       for (from, to) in spells(game.night.holds) key from {
-        <rect class="held" x={from} y={-scale.top} width={to - from} height={scale.top - scale.bottom}/>
+        <rect
+          class="held"
+          x={from}
+          y={-scale.top}
+          width={to - from}
+          height={scale.top - scale.bottom}
+        />
       }
       <Line class="alone" temperatures={game.left_alone.trees[@chosen].readings} spacing={1}/>
       <Line class="actual" temperatures={game.night.trees[@chosen].readings} spacing={1}/>
@@ -39,7 +46,11 @@ fn spells(holds: [Bool]) -> List<(Int, Int)> {
   var found = List<(Int, Int)>()
   for tick, is_held in holds {
     if not is_held { continue }
-    if tick > 0 and holds[tick - 1] { found[found.size - 1].1 += 1 } else { found.push((tick, tick + 1)) }
+    if tick > 0 and holds[tick - 1] {
+      found[found.size - 1].1 += 1
+    } else {
+      found.push((tick, tick + 1))
+    }
   }
 
   found

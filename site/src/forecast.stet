@@ -8,7 +8,9 @@ pub view Forecast(orchard: Orchard, tick: Int) {
   live hourly = orchard.forecast.map(degrees => from_celsius(degrees))
 
   <figure id="forecast">
-    <figcaption>"Forecast: down to {words.degrees(@hourly.min() else 0)}, colder in hollows"</figcaption>
+    <figcaption>
+      "Forecast: down to {words.degrees(@hourly.min() else 0)}, colder in hollows"
+    </figcaption>
     <Chart
       label="The forecast for each hour"
       scale={Scale { top: 1.2, bottom: -3.8 }}

@@ -1,6 +1,6 @@
 // The maps' figures as a table, for sorting and for screen readers.
-import extra/data_table
 import fields
+import extra/data_table
 import ./rules/grid
 import ./rules/harvest { Harvest }
 import ./words

@@ -37,6 +37,7 @@ pub view Maps(harvest: Harvest, edit chosen: Int) {
   </div>
 }
 
+// The diary's list of trees makes the same choice from a keyboard.
 view TreeMap(harvest: Harvest, edit chosen: Int, label: Str, marker: view(Crop)) {
   <div class="map">
     <canvas
@@ -49,6 +50,7 @@ view TreeMap(harvest: Harvest, edit chosen: Int, label: Str, marker: view(Crop))
       for i, plot in grid.plots key i {
         <g
           class="tree"
+          role="presentation"
           class.chosen={i == @chosen}
           transform="translate({plot.cell.x} {plot.cell.y})"
           on.pointermove={if not event.touch { @chosen = i }}
@@ -70,7 +72,12 @@ view Peaches(crop: Crop) {
 }
 
 view Coldest(crop: Crop) {
-  tint = if crop.coldest < frost_point { along(by_coldest, celsius(crop.coldest)) } else { hex(0xffabc9) }
+  tint = if crop.coldest < frost_point {
+    along(by_coldest, celsius(crop.coldest))
+  } else {
+    hex(0xffabc9)
+  }
+
   <circle r={marker_radius} fill="rgb({byte(tint.red)} {byte(tint.green)} {byte(tint.blue)})"/>
   <text class="temperature" y="0.24">{words.tenths(crop.coldest)}</text>
   <text class="time" y="1.6">{words.hour_and_minute(crop.coldest_tick)}</text>

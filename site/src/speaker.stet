@@ -4,9 +4,9 @@ import random
 
 // `loudness` is from 0 to 1, and `beats` is how many times a second a blade chops the air.
 pub table Hum | loudness: F64 | beats: F64 | pitch: F64 {
-  silent  | 0.0  | 3.0  | 200.0
-  turning | 0.12 | 5.0  | 300.0
-  blowing | 0.3  | 12.0 | 750.0
+  silent      | 0.0           | 3.0        | 200.0
+  turning     | 0.12          | 5.0        | 300.0
+  blowing     | 0.3           | 12.0       | 750.0
 }
 
 pub port Speaker {
@@ -16,7 +16,10 @@ pub port Speaker {
 
 // The fan is noise, which is muffled by a filter and chopped by a slow oscillator.
 type Engine {
-  context: AudioContext, filter: BiquadFilterNode, blades: OscillatorNode, volume: GainNode,
+  context: AudioContext,
+  filter: BiquadFilterNode,
+  blades: OscillatorNode,
+  volume: GainNode,
 }
 
 fn Engine.new() -> Engine {
@@ -40,7 +43,8 @@ fn Engine.new() -> Engine {
   Engine { context, filter, blades, volume }
 }
 
-// A browser allows sound only after a click or a key press, so the engine is made for the first hum.
+// A browser allows sound only after a click or a key press, so the engine is made for the first
+// hum.
 var running: Engine? = none
 
 fn start_engine() {

@@ -1,5 +1,6 @@
 // The air over the orchard, and the four things that happen to it. Each cell of the ground has a
 // column of two layers that hold the same amount of air, so their temperatures add up as heat does.
+import ./units { degree }
 
 // `low` is the temperature among the trees, and `high` that of the warm layer above them.
 pub data Column { ground: Int, low: Int, high: Int }
@@ -32,6 +33,7 @@ pub spec fn heat_below(columns: [Column], contour: Int) -> Int {
 // The ground gives up heat to the clear sky. Warmer air loses it faster, which is why warmth that's
 // brought down too early is gone before it's needed.
 pub fn cool(edit columns: [Column], toward: Int) {
+  claim heat(columns) <= heat(old columns)
   claim every i, before in old columns {
     columns[i].low <= before.low and columns[i] == Column { ..before, low: columns[i].low }
   }
@@ -43,7 +45,7 @@ pub fn cool(edit columns: [Column], toward: Int) {
 
 // Cold air slides along each link to the lower cell, and the air that it displaces rises.
 pub fn drain(edit columns: [Column], links: [Link]) {
-  claim columns.sum(it => it.low) == old columns.sum(it => it.low)
+  claim heat(columns) == heat(old columns)
   claim every i, before in old columns { columns[i] == Column { ..before, low: columns[i].low } }
 
   // No cold ever climbs over a contour line, so the ground below one never gains by draining.
@@ -84,7 +86,7 @@ fn sliding_cold(upper: Column, lower: Column) -> Int {
 
 // The warm layer slowly evens itself out, so a patch that was drawn down borrows from those nearby.
 pub fn spread(edit columns: [Column], links: [Link]) {
-  claim columns.sum(it => it.high) == old columns.sum(it => it.high)
+  claim heat(columns) == heat(old columns)
   claim every i, before in old columns { columns[i] == Column { ..before, high: columns[i].high } }
 
   for link in links {
@@ -101,6 +103,9 @@ pub fn Column.mix(edit self, share: Share) {
   // The trees never end up colder than they were, or warmer than the layer that was drawn on.
   claim @low == old @low or old @low < @low <= @high
   claim if share == 0 { self == old self }
+
+  // Any draft at all brings some down, if the layer is a tenth of a degree warmer.
+  claim if share > 0 and old @high - old @low >= degree / 10 { @low > old @low }
 
   warmth = @warmth_overhead() * share / (2 * whole)
   @low += warmth

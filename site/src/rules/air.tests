@@ -1,5 +1,3 @@
-import ./units { degree }
-
 fn column(ground: Int, low: Int, high: Int) -> Column {
   Column { ground, low: low * degree, high: high * degree }
 }

@@ -58,17 +58,29 @@ pub fn Night.advance(edit self, is_held: Bool) {
   air.drain(edit @columns, grid.links)
   air.spread(edit @columns, grid.links)
   blow(edit @columns, @fan)
-  for i, plot in grid.plots { @trees[i].endure(@columns[plot.cell.index()].low) }
+  expose(edit @trees, grid.plots.map(plot => @columns[plot.cell.index()].low))
   @holds.push(is_held)
 }
 
 fn blow(edit columns: [Column], fan: Fan) {
   // The fan moves warmth straight down, and only where it's pointing.
   claim air.heat(columns) == air.heat(old columns)
+  claim every i, before in old columns { columns[i].low >= before.low }
   claim every i, before in old columns {
     columns[i].low + columns[i].high == before.low + before.high
       and (fan.draft(bearings[i]) > 0 or columns[i] == before)
   }
 
   for i in 0..columns.size { columns[i].mix(fan.draft(bearings[i])) }
+}
+
+// Each tree spends one tick at its own temperature.
+fn expose(edit trees: [Tree], temperatures: [Int]) {
+  require temperatures.size == trees.size
+  claim every i, before in old trees {
+    trees[i].readings == before.readings + [temperatures[i]]
+      and trees[i].blossoms() <= before.blossoms()
+  }
+
+  for i, temperature in temperatures { trees[i].endure(temperature) }
 }

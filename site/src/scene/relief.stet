@@ -26,4 +26,6 @@ pub fn paint(canvas: HTMLCanvasElement, orchard: Orchard) {
   pen.draw_image(picture.image, 0, 0)
 }
 
-fn across(pixel: Int) -> F64 { ((F64(pixel) + 0.5) / F64(size) * 2.0 - 1.0) * F64(grid.radius) }
+fn across(pixel: Int) -> F64 {
+  ((F64(pixel) + 0.5) / F64(size) * 2.0 - 1.0) * F64(grid.radius)
+}
