@@ -57,3 +57,5 @@ pub fn replay(orchard: Orchard, spells: [(Int, Bool)]) -> Night {
 }
 
 pub fn is_peach(color: TestColor) -> Bool { color.r > 200 and color.r > color.g > color.b + 30 }
+
+pub fn is_icy(color: TestColor) -> Bool { color.b > 220 and color.b > color.r + 90 }

@@ -1,5 +1,5 @@
 import test_tabs { css, wait }
-import ./helpers { count_in_crown, is_peach, replay, start_night, text_of }
+import ./helpers { count_in_crown, is_icy, is_peach, replay, start_night, text_of }
 import ./scene/camera { Point }
 
 with test_tabs
@@ -13,7 +13,10 @@ test "a night left alone ripens on the knoll only, and doesn't replace a better 
   set_time_limit(4m)
   tab = start_night()
   tab.store(:local, "records", `{"best":{"Home Hollow":2000}}`)
-  wait(77s)
+  wait(71s)
+  expect count_in_crown(tab, orchards[0], Point { x: -5.0, y: -3.0 }, is_icy) > 5
+  expect count_in_crown(tab, orchards[0], Point { x: 5.0, y: 3.0 }, is_icy) == 0
+  wait(6s)
   peaches = replay(orchards[0], [(72, false)]).blossoms()
   expect text_of(tab, "#peaches") == "{peaches.with_commas()} peaches"
   expect tab.texts(css(".verdict p")) == [

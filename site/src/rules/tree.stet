@@ -20,7 +20,7 @@ pub type Tree { pub readonly readings: List<Int>, dose: Int, pub readonly coldes
   claim every tick in 0..@coldest_tick { @readings[@coldest_tick] < @readings[tick] }
 
 fn bite(temperature: Int) -> Int {
-  claim result >= 0 and (result > 0) == (temperature < frost_point)
+  claim if temperature < frost_point { temperature + result == frost_point } else { result == 0 }
 
   max(frost_point - temperature, 0)
 }
