@@ -163,7 +163,7 @@ dialog.pause button { height: 2.6rem }
 .plot .held { fill: var(--tone) }
 .plot .zero { stroke: var(--line); vector-effect: non-scaling-stroke }
 .level { position: absolute; left: 0.35rem; color: var(--ice); font-size: 0.72rem }
-.level.zero { left: auto; right: 0.35rem; color: var(--dim); translate: 0 -100% }
+.level.mark { left: auto; right: 0.35rem; color: var(--dim); translate: 0 -100% }
 .hours { display: flex; justify-content: space-between; color: var(--dim); font-size: 0.75rem }
 .hours span { display: flex; justify-content: center; width: 0; white-space: nowrap }
 .hours :first-child { justify-content: start }
@@ -233,6 +233,7 @@ dialog.pause button { height: 2.6rem }
   .panel { gap: 0.7rem; padding: 1rem }
   .legend { display: none }
   .nights button { height: 2.1rem }
+  .at-dusk .chart { display: none }
 }
 
 /* A phone, held either way, has room for just a row of gauges. */
@@ -262,6 +263,7 @@ dialog.pause button { height: 2.6rem }
   .nights { grid-template-columns: 1fr 1fr }
   .nights button { height: 2.4rem; padding-inline: 0.55rem; gap: 0.2rem }
   .report { padding-inline: 0.6rem }
+  .at-dusk .chart { display: none }
 }
 
 @media (max-width: 680px) {

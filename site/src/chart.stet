@@ -27,8 +27,9 @@ pub view Chart(label: Str, scale: Scale, dot: (Int, Int), children: view()) {
         <line class="zero" x2={night_ticks}/>
         children()
       </svg>
-      <span class="level zero" style.top="{scale.down(0)}%">"0°"</span>
-      <span class="level" style.top="{scale.down(frost_point)}%">"frost, below −2°"</span>
+      <span class="level mark" style.top="{scale.down(0)}%">"0°"</span>
+      <span class="level mark" style.top="{scale.down(frost_point)}%">"−2°"</span>
+      <span class="level" style.top="{scale.down(frost_point)}%">"frost"</span>
       <span
         class="dot"
         style.left="{100.0 * F64(dot.0) / F64(night_ticks)}%"
