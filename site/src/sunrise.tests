@@ -1,5 +1,5 @@
 import test_tabs { css, wait }
-import ./helpers { count_in_crown, is_icy, is_peach, replay, start_night, text_of }
+import ./helpers { count_in_crown, is_icy, is_peach, is_pink, replay, start_night, text_of }
 import ./scene/camera { Point }
 
 with test_tabs
@@ -31,6 +31,8 @@ test "a night left alone ripens on the knoll only, and doesn't replace a better 
   expect count_in_crown(tab, orchards[0], Point { x: 5.0, y: 3.0 }, is_peach) == 0
 
   tab.click("Next night")
+  wait(250ms)
+  expect count_in_crown(tab, orchards[1], Point { x: -5.0, y: -3.0 }, is_pink) > 10
   expect text_of(tab, ".nights [aria-pressed=true]") == "Twin Bowls"
   expect text_of(tab, ".nights small") == "2,000" and tab.count(css(".nights .earned")) == 2
 }
