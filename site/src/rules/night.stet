@@ -23,8 +23,21 @@ pub type Night {
   pub readonly fan: Fan = Fan {},
   pub readonly holds: List<Bool> = [],
 }
+  claim @columns.size == grid.cells.size and @trees.size == grid.plots.size
+  claim @holds.size <= night_ticks
+  // Each tree has a reading from dusk and one from each tick, and its latest is of its own cell.
+  claim every i, tree in @trees {
+    tree.readings.size == @holds.size + 1
+      and tree.temperature() == @columns[grid.plots[i].cell.index()].low
+  }
+  // Lost blossoms never return, whatever is done to a night.
+  claim every method {
+    every i, before in old @trees { @trees[i].blossoms() <= before.blossoms() }
+  }
 
 pub fn Night.new(orchard: Orchard) -> Night {
+  claim identical(result.orchard, orchard) and result.holds.is_empty() and result.fan == Fan {}
+
   (low, high) = (orchard.forecast_at(0) + dusk_mildness, from_celsius(orchard.warm_layer))
   var columns = grid.cells.map(cell => Column { ground: orchard.millimeters_at(cell), low, high })
   for _ in 0..settling_ticks { air.drain(edit columns, grid.links) }
@@ -51,6 +64,14 @@ pub fn Night.advance(edit self, is_held: Bool) {
   claim @trees.size == old @trees.size
   claim every i, before in old @trees { @trees[i].blossoms() <= before.blossoms() }
   claim if old @is_over() { identical(self, old self) } else { @fan == old @fan.next(is_held) }
+
+  // Exactly one tick passes, in which each tree takes one reading, from its own cell.
+  claim identical(@orchard, old @orchard)
+  claim if not old @is_over() {
+    @holds == old @holds + [is_held] and every i, before in old @trees {
+      @trees[i].readings == before.readings + [@columns[grid.plots[i].cell.index()].low]
+    }
+  }
 
   if @is_over() { return }
   @fan = @fan.next(is_held)
