@@ -73,6 +73,15 @@ pub fn Night.advance(edit self, is_held: Bool) {
     }
   }
 
+  // Outside the draft, a cell ends up just as it would with no fan. Inside, its two layers are then
+  // stirred as hard as the fan blows there.
+  claim if not old @is_over() {
+    every i, still in in_still_air(old self) {
+      share = @fan.draft(bearings[i])
+      if share == 0 { @columns[i] == still } else { @columns[i] == mixed(still, share) }
+    }
+  }
+
   if @is_over() { return }
   @fan = @fan.next(is_held)
   air.cool(edit @columns, @orchard.forecast_at(@tick()))
@@ -81,6 +90,22 @@ pub fn Night.advance(edit self, is_held: Bool) {
   blow(edit @columns, @fan)
   expose(edit @trees, grid.plots.map(plot => @columns[plot.cell.index()].low))
   @holds.push(is_held)
+}
+
+// What one tick would do to the air if there were no fan. Only the claims below use this, so keep
+// it apart from the code that they judge.
+fn in_still_air(night: Night) -> List<Column> {
+  var columns = copy night.columns
+  air.cool(edit columns, night.orchard.forecast_at(night.tick()))
+  air.drain(edit columns, grid.links)
+  air.spread(edit columns, grid.links)
+  columns
+}
+
+fn mixed(before: Column, share: air.Share) -> Column {
+  var column = before
+  column.mix(share)
+  column
 }
 
 fn blow(edit columns: [Column], fan: Fan) {
