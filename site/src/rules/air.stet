@@ -25,6 +25,13 @@ const slide_limit = 16
 
 pub spec fn heat(columns: [Column]) -> Int { columns.sum(column => column.low + column.high) }
 
+pub spec fn heat_overhead(columns: [Column]) -> Int { columns.sum(column => column.high) }
+
+// No air in either layer is warmer than the ceiling.
+pub spec fn is_at_most(columns: [Column], ceiling: Int) -> Bool {
+  every column in columns { column.low <= ceiling and column.high <= ceiling }
+}
+
 // The heat among the trees on all the ground that lies below a contour line.
 pub spec fn heat_below(columns: [Column], contour: Int) -> Int {
   columns.sum(column => if column.ground < contour { column.low } else { 0 })
@@ -47,6 +54,9 @@ pub fn cool(edit columns: [Column], toward: Int) {
 pub fn drain(edit columns: [Column], links: [Link]) {
   claim heat(columns) == heat(old columns)
   claim every i, before in old columns { columns[i] == Column { ..before, low: columns[i].low } }
+  claim every ceiling: Int {
+    if is_at_most(old columns, ceiling) { is_at_most(columns, ceiling) }
+  }
 
   // No cold ever climbs over a contour line, so the ground below one never gains by draining.
   claim every contour: Int {
@@ -88,6 +98,9 @@ fn sliding_cold(upper: Column, lower: Column) -> Int {
 pub fn spread(edit columns: [Column], links: [Link]) {
   claim heat(columns) == heat(old columns)
   claim every i, before in old columns { columns[i] == Column { ..before, high: columns[i].high } }
+  claim every ceiling: Int {
+    if is_at_most(old columns, ceiling) { is_at_most(columns, ceiling) }
+  }
 
   for link in links {
     flow = (columns[link.a].high - columns[link.b].high) / spread_ticks

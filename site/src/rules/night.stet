@@ -30,20 +30,31 @@ pub type Night {
     tree.readings.size == @holds.size + 1
       and tree.temperature() == @columns[grid.plots[i].cell.index()].low
   }
-  // Lost blossoms never return, whatever is done to a night.
+  // No air is ever warmer than the warmest that there was at dusk.
+  claim air.is_at_most(@columns, max(low_at_dusk(@orchard), from_celsius(@orchard.warm_layer)))
+  // Whatever is done to a night, its warm layer is never refilled, and lost blossoms never return.
+  claim every method {
+    air.heat_overhead(@columns) <= air.heat_overhead(old @columns)
+  }
   claim every method {
     every i, before in old @trees { @trees[i].blossoms() <= before.blossoms() }
   }
 
 pub fn Night.new(orchard: Orchard) -> Night {
   claim identical(result.orchard, orchard) and result.holds.is_empty() and result.fan == Fan {}
+  claim every i, column in result.columns {
+    column.ground == orchard.millimeters_at(grid.cells[i])
+      and column.high == from_celsius(orchard.warm_layer)
+  }
 
-  (low, high) = (orchard.forecast_at(0) + dusk_mildness, from_celsius(orchard.warm_layer))
+  (low, high) = (low_at_dusk(orchard), from_celsius(orchard.warm_layer))
   var columns = grid.cells.map(cell => Column { ground: orchard.millimeters_at(cell), low, high })
   for _ in 0..settling_ticks { air.drain(edit columns, grid.links) }
   trees = grid.plots.map(plot => Tree(columns[plot.cell.index()].low))
   Night { orchard, columns, trees }
 }
+
+fn low_at_dusk(orchard: Orchard) -> Int { orchard.forecast_at(0) + dusk_mildness }
 
 pub fn Night.tick(self) -> Int { @holds.size }
 
@@ -61,6 +72,7 @@ pub fn Night.warm_layer(self) -> Int { @columns.sum(column => column.high) / @co
 pub fn Night.advance(edit self, is_held: Bool) {
   // However the fan is used, the air never gains heat, and no tree gains a blossom.
   claim air.heat(@columns) <= air.heat(old @columns)
+  claim every i, before in old @columns { @columns[i].ground == before.ground }
   claim @trees.size == old @trees.size
   claim every i, before in old @trees { @trees[i].blossoms() <= before.blossoms() }
   claim if old @is_over() { identical(self, old self) } else { @fan == old @fan.next(is_held) }
