@@ -63,13 +63,45 @@ pub fn drain(edit columns: [Column], links: [Link]) {
     heat_below(columns, contour) <= heat_below(old columns, contour)
   }
 
-  for link in links {
+  // And cold does cross a contour line, if there's any slope that it's free to slide down.
+  claim if any link in links { is_sliding(old columns, link) } {
+    any contour: Int {
+      heat_below(columns, contour) < heat_below(old columns, contour)
+    }
+  }
+
+  // Until some cold has slid, this means nothing. After that, it's the first line that was crossed.
+  spec var crossed = 0
+  for at, link in links {
+    invariant Int.min_value() <= crossed <= Int.max_value()
+    invariant heat_below(columns, crossed) < heat_below(old columns, crossed)
+      or (columns == old columns
+        and every done in links[..at] { not is_sliding(old columns, done) })
+
+    spec is_first = columns == old columns
     if columns[link.a].ground > columns[link.b].ground {
       slide(edit columns, link.a, link.b)
     } else if columns[link.b].ground > columns[link.a].ground {
       slide(edit columns, link.b, link.a)
     }
+
+    spec crossed = if is_first {
+      max(columns[link.a].ground, columns[link.b].ground)
+    } else {
+      crossed
+    }
   }
+}
+
+spec fn is_sliding(columns: [Column], link: Link) -> Bool {
+  a = columns.get(link.a) else return false
+  b = columns.get(link.b) else return false
+  can_slide(a, b) or can_slide(b, a)
+}
+
+// The ground falls, the air below is no colder, and the air above is colder than the layer over it.
+spec fn can_slide(upper: Column, lower: Column) -> Bool {
+  upper.ground > lower.ground and upper.low <= lower.low and upper.low <= upper.high - 100
 }
 
 fn slide(edit columns: [Column], from: Int, to: Int) {
@@ -82,13 +114,7 @@ fn slide(edit columns: [Column], from: Int, to: Int) {
 // pool below has backed up to meet it.
 fn sliding_cold(upper: Column, lower: Column) -> Int {
   claim 0 <= result <= upper.warmth_overhead()
-
-  // Real cold does slide, wherever the ground falls and the air below is no colder.
-  claim if upper.ground > lower.ground
-      and upper.low <= lower.low
-      and upper.low <= upper.high - 100 {
-    result > 0
-  }
+  claim if can_slide(upper, lower) { result > 0 }
 
   room = (upper.ground - lower.ground) * chill_per_millimeter + lower.low - upper.low
   max(min(room / drain_ticks, (upper.high - upper.low) / slide_limit), 0)
