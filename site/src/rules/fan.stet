@@ -19,6 +19,7 @@ pub data Fan { heading: Bearing = 0, is_held: Bool = false }
 pub fn Fan.next(self, is_held: Bool) -> Fan {
   claim result.is_held == is_held
   claim (result.heading == @heading) == is_held
+  claim is_held or (result.heading - @heading).floor_mod(360) == degrees_per_tick
 
   Fan { heading: if is_held { @heading } else { (@heading + degrees_per_tick) % 360 }, is_held }
 }

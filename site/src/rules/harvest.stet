@@ -19,11 +19,15 @@ pub fn pick(night: Night) -> Harvest? {
       and every i, tree in night.trees { harvest.crops[i].peaches == tree.blossoms() }
   }
 
-  // The coldest moment is one that the tree really had, and it had none colder.
+  // The coldest moment is one that the tree really had, it had none colder, and none as cold
+  // before.
   claim if result is some(harvest) {
     every i, tree in night.trees {
       tree.readings[harvest.crops[i].coldest_tick] == harvest.crops[i].coldest
         and every reading in tree.readings { harvest.crops[i].coldest <= reading }
+        and every tick in 0..harvest.crops[i].coldest_tick {
+          harvest.crops[i].coldest < tree.readings[tick]
+        }
     }
   }
 
@@ -39,6 +43,8 @@ pub fn pick(night: Night) -> Harvest? {
 
 // The place of the tree that got coldest.
 pub fn Harvest.coldest_tree(self) -> Int {
+  claim every crop in @crops { @crops[result].coldest <= crop.coldest }
+
   var found = 0
   for i, crop in @crops {
     if crop.coldest < @crops[found].coldest { found = i }

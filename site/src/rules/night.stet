@@ -58,7 +58,11 @@ fn low_at_dusk(orchard: Orchard) -> Int { orchard.forecast_at(0) + dusk_mildness
 
 pub fn Night.tick(self) -> Int { @holds.size }
 
-pub fn Night.is_over(self) -> Bool { @tick() >= night_ticks }
+pub fn Night.is_over(self) -> Bool {
+  claim result == (@holds.size == night_ticks)
+
+  @tick() >= night_ticks
+}
 
 pub fn Night.blossoms(self) -> Int { @trees.sum(tree => tree.blossoms()) }
 
@@ -104,8 +108,8 @@ pub fn Night.advance(edit self, is_held: Bool) {
   @holds.push(is_held)
 }
 
-// What one tick would do to the air if there were no fan. Only the claims below use this, so keep
-// it apart from the code that they judge.
+// What one tick would do to the air if there were no fan. This and `mixed` are for claims and
+// tests, so keep them apart from the code that they judge.
 fn in_still_air(night: Night) -> List<Column> {
   var columns = copy night.columns
   air.cool(edit columns, night.orchard.forecast_at(night.tick()))
@@ -123,6 +127,10 @@ fn mixed(before: Column, share: air.Share) -> Column {
 fn blow(edit columns: [Column], fan: Fan) {
   // The fan moves warmth straight down, and only where it's pointing.
   claim air.heat(columns) == air.heat(old columns)
+  claim every ceiling: Int {
+    if air.is_at_most(old columns, ceiling) { air.is_at_most(columns, ceiling) }
+  }
+
   claim every i, before in old columns { columns[i].low >= before.low }
   claim every i, before in old columns {
     columns[i].low + columns[i].high == before.low + before.high

@@ -53,3 +53,20 @@ test "every night opens with the warm layer warmer than all the air below it" {
   expect low_at_dusk(orchard) == 1_500_000
   expect Night(orchard).columns.all(it => it.low <= it.high)
 }
+
+// The claims take `bearings` on trust, so this finds the draft from the cells' places alone. A
+// bearing is rounded to a whole degree, which leaves the draft's edge half a degree short of 28.
+test "a tick stirs just the cells that lie within 28 degrees of the fan's heading" {
+  var night = Night(orchards[0])
+  for _ in 0..120 {
+    still = in_still_air(night)
+    night.advance(false)
+    heading = F64(night.fan.heading).to_radians()
+    for i, cell in grid.cells {
+      if cell.distance() == 0.0 { continue }
+      ahead = F64(cell.x) * heading.sin() - F64(cell.y) * heading.cos()
+      is_in_draft = ahead / cell.distance() > (27.5).to_radians().cos()
+      expect (night.columns[i] != still[i]) == is_in_draft
+    }
+  }
+}

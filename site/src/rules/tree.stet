@@ -18,6 +18,10 @@ pub type Tree { pub readonly readings: List<Int>, dose: Int, pub readonly coldes
   claim 0 <= @coldest_tick < @readings.size
   claim every reading in @readings { @readings[@coldest_tick] <= reading }
   claim every tick in 0..@coldest_tick { @readings[@coldest_tick] < @readings[tick] }
+  // Its past is never rewritten, and lost blossoms never return, whatever is done to it.
+  claim every method {
+    @readings.starts_with(old @readings) and @blossoms() <= old @blossoms()
+  }
 
 fn bite(temperature: Int) -> Int {
   claim if temperature < frost_point { temperature + result == frost_point } else { result == 0 }
