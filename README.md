@@ -10,7 +10,7 @@ Choose one of five nights. Each takes 72 seconds.
 
 - **Hold Space, the button or the orchard itself** to stop the fan and blow hard. Let go, and it turns again. P or Escape pauses, and M silences it.
 - **White ground is frost,** and blue blossoms are dying. The glowing sheet at the top of the tower is the warm layer, which goes dark where you've spent it.
-- **Wait for the frost.** Warmth that's brought down early is lost to the sky before it's needed.
+- **Don't spend it all early.** Warmth that's brought down is soon lost to the sky, so a long hold before the frost leaves less for when it's needed.
 
 At sunrise the harvest is mapped beside each tree's coldest moment. Point at a tree to see its whole night. Your best harvest from each orchard is kept in the browser.
 
@@ -32,7 +32,7 @@ The proofs are about the code in site/src/rules, and cover every call that retur
 | Lost blossoms never return. | No tick of a night adds a blossom to any tree. | |
 | Each survivor yields one peach. | There's a harvest just when the night is over. Each tree's peaches are its living blossoms, and the total is their sum. Its coldest moment is a reading that it had, and it had none lower. | That the maps, the chart and the table show those figures. |
 
-All that the page shows is only tested. Page tests play whole nights, read back the gauges, the maps and the chart, and sample the canvas for frost, blossoms, fruit, the warm layer and the fan's aim. Other tests check that on each night a patient automatic player earns three stars, and that leaving the fan alone, holding it one way or spending the warmth from dusk earns none. Tests check when the fan and the ice are heard, but nobody has listened to the sounds.
+All that the page shows is only tested. Page tests play whole nights, read back the gauges, the maps and the chart, and sample the canvas for frost, blossoms, fruit, the warm layer and the fan's aim. Other tests play each night with a few automatic players, and say nothing of other ways to play. One who aims at the trees that are near freezing earns three stars, and earns none if it starts on them at dusk, while they're still warm. Leaving the fan alone earns none, and so does holding it all night on any of five headings. But starting at dusk isn't always punished: tapping all night without aiming, 0.25 s down and 0.5 s up, earns two stars on every night (2,003 peaches at Home Hollow). Tests check when the fan and the ice are heard, but nobody has listened to the sounds.
 
 ## Choices that the brief left open
 

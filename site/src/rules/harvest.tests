@@ -44,7 +44,7 @@ test "a grower who waits for the frost earns three stars" {
   expect stars_for(orchard, night => wants_to_hold(night, tenths * degree / 10)) == 3
 }
 
-test "one who spends the warmth from dusk earns none" {
+test "the same grower earns none if they hold for trees that are still well above freezing" {
   expect stars_for(orchards[each(0..5)], night => wants_to_hold(night, 4 * degree)) == 0
 }
 
@@ -55,6 +55,14 @@ test "leaving the fan to turn earns none" {
 test "holding it one way all night earns none" {
   heading = each(0, 90, 129, 180, 270)
   expect stars_for(orchards[each(0..5)], night => night.fan.heading == heading) == 0
+}
+
+// This is how the game is balanced today, and README.md says so. A quarter of a second is 5 ticks.
+test "tapping from dusk, a quarter of a second down and half a second up, earns two stars" {
+  place = each(0..5)
+  peaches = play(orchards[place], night => night.tick() % 15 < 5).peaches
+  expect peaches == [2003, 1771, 1592, 1766, 1434][place]
+  expect stars(orchards[place].goals, peaches) == 2
 }
 
 test "there's no harvest before sunrise" { expect pick(Night(orchards[0])) is none }
