@@ -41,6 +41,26 @@ test "the fan is held until the last finger or key lets go" {
   expect not is_blowing(tab)
 }
 
+test "the fan is held until the last of two fingers lifts" {
+  tab = start_night()
+  tab.finger_down(css("#scene"), 100.0, 100.0)
+  tab.finger_down(css("#scene"), 300.0, 100.0, finger: 2)
+  tab.finger_up()
+  expect is_blowing(tab)
+  tab.finger_up(finger: 2)
+  expect not is_blowing(tab)
+}
+
+test "a touch that's canceled lets go of the fan, and the night goes on" {
+  set_time_limit(2m)
+  tab = start_night()
+  tab.finger_down(css(each("#scene", "#hold")), 20.0, 20.0)
+  expect is_blowing(tab)
+  tab.cancel_touch()
+  wait(3s)
+  expect not is_blowing(tab) and text_of(tab, "#clock") == "10:20 pm"
+}
+
 test "a press that's dragged off the button still ends" {
   tab = start_night()
   tab.hover(css("#hold"))
@@ -107,6 +127,32 @@ test "leaving the tab pauses the night" {
   tab.hide()
   tab.show()
   expect tab.is_visible("Resume")
+}
+
+// Sound is the last control, so Tab takes the focus out of the window, which stays in view.
+test "leaving the window pauses the night, and lets go of the fan" {
+  set_time_limit(2m)
+  tab = start_night()
+  tab.key_down("space")
+  tab.focus("Sound")
+  wait(3s)
+  expect is_blowing(tab) and not tab.is_visible("Resume")
+  tab.press("tab")
+
+  // The browser reports the blur in its own time, so this looks again without moving the clock.
+  var looks = 0
+  while looks < 200 and not tab.is_visible("Resume") { looks += 1 }
+  expect tab.is_visible("Resume")
+  wait(3s)
+  tab.click("Resume")
+  expect text_of(tab, "#clock") == "10:20 pm" and not is_blowing(tab)
+}
+
+test "leaving before the night has begun pauses nothing" {
+  tab = open_tab("/")
+  tab.hide()
+  tab.show()
+  expect tab.is_visible("Start the night") and not tab.is_visible("Resume")
 }
 
 test "a paused night can be started over, or left for another" {
