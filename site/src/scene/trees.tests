@@ -1,0 +1,73 @@
+import test_tabs { BrowserTab, TestColor, wait }
+import ../helpers { camera_of, color_at, is_peach, replay, start_night }
+import ../rules/grid
+import ../rules/night { Night }
+import ../rules/orchard { orchards }
+
+// Where each of a tree's buds is in its picture, in cells.
+fn buds_of(tree: Int) -> List<Point> {
+  look = Look {
+    seed: tree,
+    alive: 0,
+    chill: 0.0,
+    daylight: 0.0,
+    ripeness: 0.0,
+    scale: 1.0,
+    density: 1.0,
+  }
+
+  List.filled_by(blossoms_per_tree, i => look.bud(i))
+}
+
+fn distance(a: Point, b: Point) -> F64 { (a.x - b.x).hypot(a.y - b.y) }
+
+test "each of a tree's forty buds has a place of its own, inside the tree's picture" {
+  places = buds_of(each(0..60))
+  for i, place in places {
+    expect places[..i].all(other => distance(place, other) > 0.05)
+    expect 0.1 < place.x < 2.0 * room.0 - 0.1 and 0.1 < place.y < room.1
+  }
+}
+
+// Reads the middle of each bud, which should show something just if the bud is alive. That leaves
+// out the tree behind the tower, and any dead bud that a living one overlaps.
+fn check_buds(tab: BrowserTab, night: Night, is_shown: fn(TestColor) -> Bool) {
+  camera = camera_of(tab)
+  var dead_buds_seen = 0
+  for tree, plot in grid.plots {
+    if plot.name == "B5" { continue }
+    foot = camera.on_ground(night.orchard, Point { x: F64(plot.cell.x), y: F64(plot.cell.y) })
+    (places, alive) = (buds_of(tree), night.trees[tree].blossoms())
+    var shown = List<Int>()
+    for i, place in places {
+      if i >= alive {
+        if places[..alive].any(other => distance(place, other) < 0.12) { continue }
+        dead_buds_seen += 1
+      }
+
+      x = foot.x + (place.x - room.0) * camera.scale
+      y = foot.y + (place.y - room.1) * camera.scale
+      if is_shown(color_at(tab, Point { x, y })) { shown.push(i) }
+    }
+
+    expect (plot.name, shown) == (plot.name, List.filled_by(alive, i => i))
+  }
+
+  expect dead_buds_seen > 500
+}
+
+// A blossom is pink or blue, and a dead bud is brown.
+fn is_blossom(color: TestColor) -> Bool { color.b > 140 }
+
+test "the canvas shows each living blossom, and then one peach for each" with test_tabs {
+  set_time_limit(6m)
+  tab = start_night(is_calm: true)
+  wait(70s)
+
+  // A bud is only a few pixels across, so the last frames are drawn more finely.
+  tab.resize(1280, 800, pixel_ratio: 2.0)
+  wait(1s)
+  check_buds(tab, replay(orchards[0], [(71, false)]), color => is_blossom(color))
+  wait(7s)
+  check_buds(tab, replay(orchards[0], [(72, false)]), color => is_peach(color))
+}
