@@ -1,5 +1,6 @@
 import test_tabs { BrowserTab, css, wait }
 import ./helpers { replay, start_night, text_of }
+import ./rules/grid
 import ./rules/night { Night }
 import ./rules/orchard { orchards }
 import ./words
@@ -65,13 +66,26 @@ fn check_diary(tab: BrowserTab, night: Night, alone: Night) {
   )
 }
 
+fn rows_of(tab: BrowserTab) -> List<Text> {
+  tab.texts(css(".ledger td")).chunks(4).map(cells => cells.join("|"))
+}
+
 fn check_ledger(tab: BrowserTab, night: Night) {
   tab.click("Every tree")
-  (low, tick) = (lows(night)[0], low_ticks(night)[0])
-  expect tab.texts(css(".ledger td"))[..4]
-    == ["A1", "{peaches(night)[0]}", words.degrees(low), words.clock(tick)]
-  tab.click("Coldest")
-  expect tab.texts(css(".ledger td"))[2] == words.degrees(lows(night).min() else 0)
+  (crops, coldest, ticks) = (peaches(night), lows(night), low_ticks(night))
+  rows = List.filled_by(
+    60,
+    i => "{grid.plots[i].name}|{crops[i]}|{words.degrees(coldest[i])}|{words.clock(ticks[i])}",
+  )
+  expect rows_of(tab) == rows
+
+  // Sorting moves whole rows, and goes by the figures and not by their text.
+  for (heading, figures) in [("Peaches", crops), ("Coldest", coldest), ("When", ticks)] {
+    tab.click(heading)
+    sorted = rows_of(tab)
+    expect sorted.sorted() == rows.sorted()
+    expect sorted.filter_map(row => rows.find(row)).map(i => figures[i]) == figures.sorted()
+  }
 }
 
 // A whole night is slow to play, so one night serves for every part of the report.
