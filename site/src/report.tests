@@ -35,6 +35,49 @@ fn check_maps(tab: BrowserTab, night: Night) {
   expect (40.0 * (radius / 0.92).powi(2)).is_near(F64(peaches(night)[6]), 0.01)
 }
 
+// Each tree's marker is over its own cell with north at the top, and the land under it is darker
+// than the land under any tree that stands half a meter higher.
+fn check_land(tab: BrowserTab, map: Str, night: Night) {
+  box = tab.bounding_box(css("{map} canvas"))
+  markers = tab.bounding_boxes(css("{map} .tree circle:first-of-type"))
+  expect markers.size == 60
+  var samples = List<(Int, Int)>()
+  for i, marker in markers {
+    cell = grid.plots[i].cell
+    (x, y) = (marker.x + marker.width / 2.0 - box.x, marker.y + marker.height / 2.0 - box.y)
+    expect x.is_near(box.width * F64(cell.x + 12) / 24.0, 1.0)
+    expect y.is_near(box.height * F64(cell.y + 12) / 24.0, 1.0)
+
+    // The darkest of four points isn't on a contour line.
+    shades = [(-2.0, 0.0), (2.0, 0.0), (0.0, -2.0), (0.0, 2.0)].map(
+      ((dx, dy)) => Int(tab.color_at(css("{map} canvas"), x + dx, y + dy).b)
+    )
+    samples.push((night.columns[cell.index()].ground, shades.min() else 0))
+  }
+
+  for (ground, shade) in samples {
+    expect samples.all(((other, its_shade)) => other < ground + 500 or its_shade > shade)
+  }
+}
+
+// Each peach's area is its tree's crop. Every tree froze on this night, so each is a shade of blue,
+// which has less green in it the colder the tree got.
+fn check_markers(tab: BrowserTab, night: Night) {
+  var greens = List<Int>()
+  for i, crop in peaches(night) {
+    tree = ".tree:nth-of-type({i + 1})"
+    radius = number_in(tab, "#harvest-map {tree} .peach", "r")
+    expect (40.0 * (radius / 0.92).powi(2)).is_near(F64(crop), 0.01)
+    fill = (tab.attribute(css("#cold-map {tree} circle"), "fill") else "").words().list()
+    expect fill[2] == "255)"
+    greens.push(fill[1].to_int() else panic("a color is three numbers"))
+  }
+
+  coldest = lows(night)
+  by_cold = List.filled_by(60, i => i).sorted_by(i => coldest[i]).map(i => greens[i])
+  expect by_cold == by_cold.sorted() and by_cold[0] + 50 < by_cold[59]
+}
+
 fn number_in(tab: BrowserTab, selector: Str, name: Str) -> F64 {
   tab.attribute(css(selector), name)?.to_float() else panic("{selector} has no {name}")
 }
@@ -99,6 +142,8 @@ test "the report shows what happened to every tree" {
   wait(53s)
   night = replay(orchards[2], [(22, false), (2, true), (48, false)])
   check_maps(tab, night)
+  check_markers(tab, night)
+  for map in ["#harvest-map", "#cold-map"] { check_land(tab, map, night) }
   check_diary(tab, night, replay(orchards[2], [(72, false)]))
   check_ledger(tab, night)
 }

@@ -1,5 +1,7 @@
 import test_tabs { css, wait }
-import ./helpers { count_in_crown, is_icy, is_peach, is_pink, replay, start_night, text_of }
+import ./helpers {
+  camera_of, color_at, count_in_crown, is_icy, is_peach, is_pink, replay, start_night, text_of,
+}
 import ./scene/camera { Point }
 
 with test_tabs
@@ -29,6 +31,11 @@ test "a night left alone ripens on the knoll only, and doesn't replace a better 
   wait(250ms)
   expect count_in_crown(tab, orchards[0], Point { x: -5.0, y: -3.0 }, is_peach) > 3
   expect count_in_crown(tab, orchards[0], Point { x: 5.0, y: 3.0 }, is_peach) == 0
+
+  // The grass is darker in the hollow than on the knoll.
+  (hollow, knoll) = (Point { x: 4.0, y: 3.3 }, Point { x: -4.0, y: -2.7 })
+  expect color_at(tab, camera_of(tab).on_ground(orchards[0], hollow)).r + 50
+    < color_at(tab, camera_of(tab).on_ground(orchards[0], knoll)).r
 
   tab.click("Next night")
   wait(250ms)
