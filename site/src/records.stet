@@ -11,9 +11,21 @@ pub fn best(orchard: Str) -> Int? { @saved.value.best.get(orchard) }
 
 // Returns whether the harvest beats an earlier one.
 pub fn add(orchard: Str, peaches: Int) -> Bool {
-  @saved.change(records => {
-    before = records.best.get(orchard) else peaches
-    records.best[orchard] = max(before, peaches)
-    peaches > before
-  })
+  @saved.change(records => records.add(orchard, peaches))
+}
+
+fn Records.add(edit self, orchard: Str, peaches: Int) -> Bool {
+  claim if (old @best).get(orchard) is some(before) {
+    @best.get(orchard) == max(before, peaches) and result == (peaches > before)
+  } else {
+    @best.get(orchard) == peaches and not result
+  }
+
+  // No orchard's best is ever lost or lowered, and no other orchard's changes.
+  claim every name, before in old @best { (@best.get(name) else before - 1) >= before }
+  claim every name: Text { name == orchard or @best.get(name) == (old @best).get(name) }
+
+  before = @best.get(orchard) else peaches
+  @best[orchard] = max(before, peaches)
+  peaches > before
 }
