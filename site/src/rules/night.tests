@@ -30,6 +30,13 @@ test "holding warms the trees ahead, and spends the layer over them and not else
   expect column_at(held, -7, 0).high > 6 * degree - degree / 100
 }
 
+test "a tree that has nothing left to lose isn't counted as freezing" {
+  var night = Night(orchards[0])
+  run(edit night, night_ticks, false)
+  expect night.trees.all(tree => tree.temperature() < -2 * degree)
+  expect night.trees.count(tree => tree.blossoms() == 0) == 9 and night.freezing_count() == 51
+}
+
 test "nothing changes after sunrise" {
   var night = Night(orchards[0])
   run(edit night, night_ticks - 1, false)
