@@ -69,3 +69,29 @@ test "holding on through sunrise presses nothing, and a new record outlasts a re
   tab.reload()
   expect text_of(tab, ".nights small") == "{peaches}"
 }
+
+test "a night of tapping earns two stars, and a first harvest is kept but beats nothing" {
+  set_time_limit(6m)
+  tab = start_night(is_calm: true)
+  expect tab.attribute(css(".gauges .stars"), "aria-label") == "3 of 3 stars"
+  for _ in 0..96 {
+    tab.key_down("space")
+    wait(250ms)
+    tab.key_up("space")
+    wait(500ms)
+  }
+
+  wait(5s)
+  expect text_of(tab, "#peaches") == "2,003 peaches"
+  expect tab.attribute(css(".score .stars"), "aria-label") == "2 of 3 stars"
+  expect tab.count(css(".score .earned")) == 2
+  expect tab.texts(css(".verdict p")) == [
+    "That's 388 more than the fan would have saved by itself.",
+    "97 more would earn the next star.",
+  ]
+  expect tab.count(css("#diary rect.held")) == 96
+
+  tab.reload()
+  expect tab.texts(css(".nights small")) == ["2,003"]
+  expect text_of(tab, ".nights button:first-child small") == "2,003"
+}
