@@ -135,8 +135,19 @@ pub fn spread(edit columns: [Column], links: [Link]) {
   }
 }
 
+// Each layer has gone this share of the way to their mean, if the upper one was the warmer.
+pub spec fn is_stirred(before: Column, after: Column, share: Share) -> Bool {
+  opaque
+
+  warmth = max(before.high - before.low, 0) * share / (2 * whole)
+  after.low == before.low + warmth
+    and after.high == before.high - warmth
+    and after.ground == before.ground
+}
+
 // Stirs the two layers together. A whole share would leave them at the same temperature.
 pub fn Column.mix(edit self, share: Share) {
+  claim is_stirred(old self, self, share)
   claim @low + @high == old @low + old @high and @ground == old @ground
 
   // The trees never end up colder than they were, or warmer than the layer that was drawn on.

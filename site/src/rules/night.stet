@@ -94,7 +94,7 @@ pub fn Night.advance(edit self, is_held: Bool) {
   claim if not old @is_over() {
     every i, still in in_still_air(old self) {
       share = @fan.draft(bearings[i])
-      if share == 0 { @columns[i] == still } else { @columns[i] == mixed(still, share) }
+      if share == 0 { @columns[i] == still } else { air.is_stirred(still, @columns[i], share) }
     }
   }
 
@@ -108,8 +108,8 @@ pub fn Night.advance(edit self, is_held: Bool) {
   @holds.push(is_held)
 }
 
-// What one tick would do to the air if there were no fan. This and `mixed` are for claims and
-// tests, so keep them apart from the code that they judge.
+// What one tick would do to the air if there were no fan. This is for claims and tests, so keep
+// it apart from the code that they judge.
 fn in_still_air(night: Night) -> List<Column> {
   var columns = copy night.columns
   air.cool(edit columns, night.orchard.forecast_at(night.tick()))
@@ -118,17 +118,15 @@ fn in_still_air(night: Night) -> List<Column> {
   columns
 }
 
-fn mixed(before: Column, share: air.Share) -> Column {
-  var column = before
-  column.mix(share)
-  column
-}
-
 fn blow(edit columns: [Column], fan: Fan) {
   // The fan moves warmth straight down, and only where it's pointing.
   claim air.heat(columns) == air.heat(old columns)
   claim every ceiling: Int {
     if air.is_at_most(old columns, ceiling) { air.is_at_most(columns, ceiling) }
+  }
+
+  claim every i, before in old columns {
+    air.is_stirred(before, columns[i], fan.draft(bearings[i]))
   }
 
   claim every i, before in old columns { columns[i].low >= before.low }
