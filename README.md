@@ -21,18 +21,26 @@ At sunrise the harvest is mapped beside each tree's coldest moment. Point at a t
 
 ## The rules, and how each is checked
 
-The proofs are about the code in site/src/rules, and cover every call that returns.
+The proofs are about the code in site/src/rules and the best harvests in site/src/records.stet. They cover every call that returns. That no call panics, by an overflow or an index out of range, isn't proved: those are checked at run time.
 
 | Rule | Proved | Only tested |
 |-|-|-|
-| Cold air drains downhill. | Draining neither makes nor loses heat, leaves the warm layer alone, and never warms the ground below any contour line, taken as a whole. | That cold does gather in the hollows, and how deep. |
-| The fan only mixes warmth that's already there. | At each place, the trees' air gains exactly what the layer above it loses, and is never warmed past that layer. Nothing is mixed outside the draft. No tick of a night adds heat to the air, whatever the player does. | Each cell's bearing from the fan. That no air ever gets warmer than the layer was at dusk. |
-| Holding stops the fan, and blows hard. | The heading stays the same in just those ticks when the fan is held. A held fan stirs at least three times as much as a turning one. | That it turns clockwise, and how fast. That keys, mice and fingers hold it and let it go. |
-| A tree loses blossoms by how cold it got, and for how long. | Its loss is set by the sum, over every tick, of how far it was below the frost point. Warmer air takes none. A tree that was as cold or colder, for as long or longer, never has more left. | The numbers: frost is below −2 °C, and a blossom dies for each three minutes at one degree below that. That each tree is given the air of its own cell. |
-| Lost blossoms never return. | No tick of a night adds a blossom to any tree. | |
-| Each survivor yields one peach. | There's a harvest just when the night is over. Each tree's peaches are its living blossoms, and the total is their sum. Its coldest moment is a reading that it had, and it had none lower. | That the maps, the chart and the table show those figures. |
+| Cold air drains downhill. | Every tick drains the air. Draining neither makes nor loses heat, leaves the warm layer alone, and never warms the ground below any contour line, taken as a whole. Some cold does cross a line if, on any slope, the air above is no warmer than the air below, and is at least 0.0001° colder than the layer over it. | Which cells are neighbors, and the shape of the land. How fast cold drains, and how deep it gathers in the hollows. |
+| The fan only mixes warmth that's already there. | After a tick, each cell outside the draft is just as cooling, draining and the warm layer's evening out would have left it. In each cell inside it, the trees' air then gains exactly what the layer above it loses, and is never warmed past that layer. Whatever the player does, no tick adds heat to the air or to the warm layer as a whole, and no air gets warmer than the warmest that there was at dusk. | Each cell's bearing from the fan, and the draft's width and strength. The forecast, and how fast the air cools and the layer evens out. That the warmest air at dusk is the warm layer. |
+| Holding stops the fan, and blows hard. | The heading stays the same in just those ticks when the fan is held, and otherwise turns clockwise by a fixed step. A held fan stirs at least three times as much as a turning one. | How fast it turns. That keys, mice and fingers hold it and let it go, as a canceled touch does too. |
+| A tree loses blossoms by how cold it got, and for how long. | Each tree takes one reading at dusk and one in each tick, from the air of its own cell, and none is ever rewritten. Its loss is set by the sum, over its readings, of how far it was below the frost point. Warmer air takes none. A tree that was as cold or colder, for as long or longer, never has more left. | The numbers: frost is below −2 °C, and a blossom dies for each three minutes at one degree below that. Finding a cell's place in the list of cells. |
+| Lost blossoms never return. | No tick of a night adds a blossom to any tree. | That the canvas shows just the living ones. |
+| Each survivor yields one peach. | There's a harvest just when the night has had all its ticks. Each tree's peaches are its living blossoms, and the total is their sum. Its coldest moment is the first of its lowest readings. | That the canvas, the maps, the chart and the table show those figures, and that the land under the maps lies under the right trees. |
+| Your best harvest is kept. | Recording a harvest keeps the greater of it and that orchard's best, and changes no other orchard's. | That the page records each harvest, and that the browser keeps it. |
+| A night takes 72 seconds. | | The pace at 4, 7, 60 and 144 frames a second, that a stall slows the night down, and that pausing or leaving the window stops it. |
 
-All that the page shows is only tested. Page tests play whole nights, read back the gauges, the maps and the chart, and sample the canvas for frost, blossoms, fruit, the warm layer and the fan's aim. Other tests play each night with a few automatic players, and say nothing of other ways to play. One who aims at the trees that are near freezing earns three stars, and earns none if it starts on them at dusk, while they're still warm. Leaving the fan alone earns none, and so does holding it all night on any of five headings. But starting at dusk isn't always punished: tapping all night without aiming, 0.25 s down and 0.5 s up, earns two stars on every night (2,003 peaches at Home Hollow). Tests check when the fan and the ice are heard, but nobody has listened to the sounds.
+All that the page shows is only tested. Page tests play whole nights, and read back the gauges, the chart, and every tree on the maps and in the table. They sample the canvas for frost, the warm layer and the fan's aim. On one night they check each tree's blossoms and peaches bud by bud, apart from the tree behind the tower and dead buds that living ones overlap. Tests check when the fan and the ice are heard, but nobody has listened to the sounds.
+
+The game's balance is tested on each night with a few automatic players, which says nothing of other ways to play:
+
+- One that aims at the trees that are near freezing earns three stars. It earns none if it starts on them at dusk, while they're still warm.
+- Leaving the fan alone earns none, and so does holding it all night on any of five headings.
+- Starting at dusk isn't always punished. Tapping all night without aiming, 0.25 s down and 0.5 s up, earns two stars on every night (2,003 peaches at Home Hollow).
 
 ## Choices that the brief left open
 
@@ -40,6 +48,7 @@ All that the page shows is only tested. Page tests play whole nights, read back 
 - The warm layer is never refilled, but it slowly evens itself out. Its gauge shows its mean temperature.
 - There's no chance in the weather, so the same holds always give the same harvest.
 - Temperatures are in Celsius, and are shown rounded down. Where a tree's lowest comes twice, its coldest moment is the first.
+- A frame that takes over a quarter of a second counts as a quarter of a second, so the night waits out a stall.
 - Leaving the window pauses the night, and lets go of the fan.
 
 ## The code
