@@ -122,6 +122,23 @@ test "pausing stops the clock, and drops a hold whose release is never heard" {
   expect text_of(tab, "#clock") == "10:40 pm" and not is_blowing(tab)
 }
 
+test "letting go of Space after pausing doesn't resume the night" {
+  tab = start_night()
+  tab.key_down("space")
+  tab.click("Pause")
+  tab.key_repeat("space")
+  tab.key_up("space")
+  expect tab.is_visible("Resume")
+}
+
+test "a long press of Escape leaves the night paused" {
+  tab = start_night()
+  tab.key_down("escape")
+  tab.key_repeat("escape")
+  tab.key_up("escape")
+  expect tab.is_visible("Resume")
+}
+
 test "leaving the tab pauses the night" {
   tab = start_night()
   tab.hide()
