@@ -139,6 +139,42 @@ test "a long press of Escape leaves the night paused" {
   expect tab.is_visible("Resume")
 }
 
+fn phase_and_sound(tab: BrowserTab) -> (Text?, Text?) {
+  (tab.attribute(css("main"), "class"), tab.stored(:local, "muted"))
+}
+
+// The key goes down during the night, and stays down while the mouse moves on through the screens.
+test "a key that's kept down and then let go presses nothing, whatever has come up meanwhile" {
+  set_time_limit(3m)
+  (key, clicks) = (each("space", "enter", "escape", "p", "m"), each(0..4))
+  tab = start_night()
+  tab.key_down(key)
+  for _ in 0..clicks {
+    onward = ["Choose a night", "Start the night"].first_where(button => tab.is_visible(button))
+    tab.click(onward else "Pause")
+  }
+
+  before = phase_and_sound(tab)
+  for _ in 0..2 {
+    tab.key_repeat(key)
+    expect phase_and_sound(tab) == before
+  }
+
+  tab.key_up(key)
+  expect phase_and_sound(tab) == before
+}
+
+test "a fresh press resumes the night, however long it lasts" {
+  set_time_limit(2m)
+  key = each("space", "enter", "escape", "p")
+  tab = start_night()
+  tab.click("Pause")
+  tab.key_down(key)
+  for _ in 0..each(0, 1) { tab.key_repeat(key) }
+  tab.key_up(key)
+  expect not tab.is_visible("Resume") and not is_blowing(tab)
+}
+
 test "leaving the tab pauses the night" {
   tab = start_night()
   tab.hide()
