@@ -19,6 +19,9 @@ pub fn press_key(event: KeyEvent) {
   if game.phase == :night and event.key == " " {
     event.prevent_default()
     game.hold(:key(event.key))
+  } else if event.repeat {
+    // The browser would press a button, or close a menu, that has come up since the key went down.
+    if event.key is " " | "Escape" { event.prevent_default() }
   } else if game.phase == :night and event.key == "Escape" {
     // Otherwise the same press would close the menu that it opens.
     event.prevent_default()
@@ -29,7 +32,6 @@ pub fn press_key(event: KeyEvent) {
 }
 
 fn run_shortcut(event: KeyEvent) {
-  if event.repeat { return }
   command = @listener.press(event, commands) else return
   match command {
     :pause => if game.phase == :paused { game.resume() } else { game.pause() }
@@ -85,7 +87,7 @@ pub view PauseMenu() {
     class="pause"
     aria-label="Paused"
     on.close={game.resume()}
-    on.keydown={run_shortcut(event)}
+    on.keydown={press_key(event)}
   >
     <h2>"Paused"</h2>
     <p>"The frost will wait for you."</p>
