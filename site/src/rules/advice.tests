@@ -15,6 +15,15 @@ test "the advice follows the frost into the hollow, and says when to let go" {
   expect run(edit night, 200, true) == :spent
 }
 
+test "a hold isn't called needless while a tree to one side of the draft is freezing" {
+  var night = Night(orchards[2])
+  expect run(edit night, 660, false) == :frost(:south) and night.fan.heading == 180
+  advice = run(edit night, 7, true)
+  (tree, plot) = (night.trees[48], grid.plots[48])
+  expect tree.is_freezing() and tree.blossoms() > 0 and plot.cell.bearing() == 198
+  expect advice != :not_needed
+}
+
 test "holding at dusk is a waste" {
   var night = Night(orchards[0])
   expect run(edit night, 1, true) == :not_needed
