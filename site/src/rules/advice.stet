@@ -2,7 +2,7 @@
 import ./fan { Bearing, angle_between, half_width }
 import ./grid
 import ./night { Night }
-import ./tree { frost_point }
+import ./tree { Tree, frost_point }
 import ./units { degree }
 
 pub type Direction = north | northeast | east | southeast | south | southwest | west | northwest
@@ -27,7 +27,24 @@ const useful_warmth = degree * 8 / 10
 
 const bearings: List<Bearing> = grid.plots.map(plot => plot.cell.bearing())
 
+spec fn is_dying(tree: Tree) -> Bool { tree.blossoms() > 0 and tree.temperature() < frost_point }
+
 pub fn advise(night: Night) -> Advice {
+  // A player who isn't holding is warned of frost just when blossoms are dying.
+  claim (result is :frost(_))
+    == (not night.fan.is_held and any tree in night.trees { is_dying(tree) })
+
+  // Nobody is told that all's well, in the orchard or in the draft, while blossoms are dying there.
+  claim if result == :wait {
+    every tree in night.trees { not is_dying(tree) }
+  }
+
+  claim if result == :not_needed {
+    every i, tree in night.trees { not is_dying(tree) or night.fan.draft(bearings[i]) == 0 }
+  }
+
+  claim (result == :all_lost) == every tree in night.trees { tree.blossoms() == 0 }
+
   living = List.filled_by(night.trees.size, i => i).filter(i => night.trees[i].blossoms() > 0)
   coldest = living.min_by(i => night.trees[i].temperature()) else return :all_lost
   if night.fan.is_held { return judge_hold(night, living) }
