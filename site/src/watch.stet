@@ -74,6 +74,7 @@ fn say(advice: Advice) -> Text {
     :frost_near(direction) => "Frost is close in the {direction.name}. Get ready."
     :frost(direction) => "Frost in the {direction.name}! Hold as the fan comes round to it."
     :warming => "Warm air is coming down on the blossoms."
+    :off_target => "The frost is off to one side. Let go, and aim at it."
     :not_needed => "Nothing needs warming this way. Let go."
     :spent => "The warm layer is spent this way. Let go."
     :all_lost => "Every blossom is lost."

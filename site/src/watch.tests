@@ -35,3 +35,14 @@ test "the gauges, the forecast and the advice follow the night" {
   wait(250ms)
   expect text_of(tab, "#advice") == "Warm air is coming down on the blossoms."
 }
+
+test "a hold that has warmed the trees ahead is told of the frost to one side" {
+  set_time_limit(2m)
+  tab = start_night("Dry Creek")
+  wait(33s)
+  expect text_of(tab, "#advice") == "Frost in the south! Hold as the fan comes round to it."
+  tab.set_frame_rate(20)
+  tab.key_down("space")
+  wait(350ms)
+  expect text_of(tab, "#advice") == "The frost is off to one side. Let go, and aim at it."
+}

@@ -12,6 +12,7 @@ pub type Advice =
   | frost_near(Direction)
   | frost(Direction)
   | warming
+  | off_target
   | not_needed
   | spent
   | all_lost
@@ -55,7 +56,12 @@ pub fn advise(night: Night) -> Advice {
 
 fn judge_hold(night: Night, living: [Int]) -> Advice {
   ahead = living.filter(i => angle_between(night.fan.heading, bearings[i]) < half_width * 2 / 3)
-  if ahead.all(i => night.trees[i].temperature() > comfort_point) { return :not_needed }
+  if ahead.all(i => night.trees[i].temperature() > comfort_point) {
+    is_frost_aside =
+      living.any(i => night.trees[i].is_freezing() and night.fan.draft(bearings[i]) > 0)
+    return if is_frost_aside { :off_target } else { :not_needed }
+  }
+
   warmth = ahead.sum(i => night.columns[grid.plots[i].cell.index()].warmth_overhead())
   if warmth <= useful_warmth * ahead.size { :spent } else { :warming }
 }

@@ -21,7 +21,7 @@ test "a hold isn't called needless while a tree to one side of the draft is free
   advice = run(edit night, 7, true)
   (tree, plot) = (night.trees[48], grid.plots[48])
   expect tree.is_freezing() and tree.blossoms() > 0 and plot.cell.bearing() == 198
-  expect advice != :not_needed
+  expect advice == :off_target
 }
 
 test "holding at dusk is a waste" {
