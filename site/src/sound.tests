@@ -32,6 +32,17 @@ test "ice tinkles only once blossoms are dying, and M silences it" {
   expect rung > 0 and Speaker.ring.calls.size == rung and hums().last() == Hum.silent
 }
 
+test "the sunrise chime plays a note at a time, until M silences it" {
+  set_time_limit(4m)
+  (listened, notes) = each((500ms, 2), (2s, 5))
+  tab = start_night()
+  wait(72s + listened)
+  tab.press("m")
+  wait(2s)
+  rung = Speaker.ring.calls.map(call => call.args.frequency)
+  expect rung.filter(note => sunrise_notes.has(note)) == sunrise_notes[..notes]
+}
+
 test "the choice of silence outlasts a reload" {
   tab = open_tab("/")
   tab.click("Sound")
