@@ -5,7 +5,7 @@ data FakeSpeaker {}
 
 FakeSpeaker is Speaker {
   fn hum(self, _level: Hum) {}
-  fn ring(self, _frequency: F64, _delay: F64, _loudness: F64) {}
+  fn ring(self, _frequency: F64, _loudness: F64) {}
 }
 
 with test_tabs, Speaker = FakeSpeaker {}

@@ -11,7 +11,9 @@ pub table Hum | loudness: F64 | beats: F64 | pitch: F64 {
 
 pub port Speaker {
   hum(level: Hum)
-  ring(frequency: F64, delay: F64, loudness: F64)
+
+  // A note begins at once, since one that was booked ahead would play even after a mute.
+  ring(frequency: F64, loudness: F64)
 }
 
 // The fan is noise, which is muffled by a filter and chopped by a slow oscillator.
@@ -63,9 +65,9 @@ pub WebSpeaker is Speaker {
     engine.filter.frequency.set_target_at_time(level.pitch, now, 0.15)
   }
 
-  fn ring(self, frequency: F64, delay: F64, loudness: F64) {
+  fn ring(self, frequency: F64, loudness: F64) {
     engine = speaker.running else return
-    start = engine.context.current_time + delay
+    start = engine.context.current_time
     tone = OscillatorNode(engine.context, frequency: frequency)
     volume = GainNode(engine.context, gain: 0)
     volume.gain.set_target_at_time(loudness, start, 0.004)
