@@ -33,15 +33,18 @@ task tinkle {
     before = game.night.blossoms()
     await sleep(400ms)
     after = game.night.blossoms()
-    if after < before { Speaker.ring(ice_notes[after % ice_notes.size], 0.0, 0.02) }
+    if after < before { Speaker.ring(ice_notes[after % ice_notes.size], 0.02) }
   }
 }
 
 task greet_the_sun {
   run while game.phase == :ripening
 
-  if @is_muted.value { return }
-  for i, note in sunrise_notes { Speaker.ring(note, 0.35 * F64(i), 0.07) }
+  for note in sunrise_notes {
+    if @is_muted.value { return }
+    Speaker.ring(note, 0.07)
+    await sleep(350ms)
+  }
 }
 
 pub view Switch() {
