@@ -16,3 +16,31 @@ test "a harvest outlasts a browser that's killed just after sunrise" {
   crash(tab, none)
   expect text_of(tab, ".nights small") == "1,615"
 }
+
+// Left alone, Home Hollow yields 1,615. Older builds read and write only the key "records".
+test "a crash leaves every orchard's best, whatever had been saved before the night" {
+  set_time_limit(6m)
+  (earlier, expected) = each((1000, 1615), (2000, 2000))
+  tab = start_night()
+  tab.store(:local, "records", saved_text(earlier))
+  wait(73s)
+  expect tab.stored(:local, "records") == saved_text(expected)
+  crash(tab, saved_text(earlier))
+  expect text_of(tab, ".nights small") == "{expected.with_commas()}|7"
+}
+
+fn saved_text(home_hollow: Int) -> Text {
+  `{"best":{"Home Hollow":N,"Dry Creek":7}}`.replace("N", "{home_hollow}")
+}
+
+test "the next harvest is judged against the one from just before a crash" {
+  set_time_limit(6m)
+  tab = start_night()
+  wait(73s)
+  crash(tab, saved_text(5))
+  tab.click("Start the night")
+  tab.key_down("space")
+  wait(73s)
+  expect tab.is_visible("Your best here is 1,615.")
+  expect tab.stored(:local, "records") == saved_text(1615)
+}
