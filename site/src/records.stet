@@ -7,11 +7,22 @@ Records is Json
 
 live saved = storage.slot("records", Records {})
 
-pub fn best(orchard: Str) -> Int? { @saved.value.best.get(orchard) }
+// A browser that's killed can lose the latest of `saved`, so each harvest also goes in an area that
+// outlasts a crash. Older builds know only `saved`, so either of the two may have the best.
+live spare = storage.slot("spare-records", Records {}, area: :unsent, shows_notice: false)
+
+pub fn best(orchard: Str) -> Int? {
+  [@saved.value, @spare.value].filter_map(records => records.best.get(orchard)).max()
+}
 
 // Returns whether the harvest beats an earlier one.
 pub fn add(orchard: Str, peaches: Int) -> Bool {
-  @saved.change(records => records.add(orchard, peaches))
+  earlier = best(orchard)
+  _ = @spare.change(records => records.add(orchard, peaches))
+  @saved.change(records => {
+    if earlier is some(before) { _ = records.add(orchard, before) }
+    records.add(orchard, peaches)
+  })
 }
 
 fn Records.add(edit self, orchard: Str, peaches: Int) -> Bool {
