@@ -30,17 +30,19 @@ test "each of a tree's forty buds has a place of its own, inside the tree's pict
 }
 
 // Reads the middle of each bud, which should show something just if the bud is alive. That leaves
-// out the tree behind the tower, and any dead bud that a living one overlaps.
+// out the buds behind the tower's mast, and any dead bud that a living one overlaps.
 fn check_buds(tab: BrowserTab, night: Night, is_shown: fn(TestColor) -> Bool) {
   camera = camera_of(tab)
   var dead_buds_seen = 0
   for tree, plot in grid.plots {
-    if plot.name == "B5" { continue }
     foot = camera.on_ground(night.orchard, Point { x: F64(plot.cell.x), y: F64(plot.cell.y) })
     (places, alive) = (buds_of(tree), night.trees[tree].blossoms())
-    var shown = List<Int>()
+    var shown = List<Int>(), living = List<Int>()
     for i, place in places {
-      if i >= alive {
+      if plot.name == "B5" and (place.x - room.0).abs() < 0.17 { continue }
+      if i < alive {
+        living.push(i)
+      } else {
         if places[..alive].any(other => distance(place, other) < 0.12) { continue }
         dead_buds_seen += 1
       }
@@ -50,7 +52,7 @@ fn check_buds(tab: BrowserTab, night: Night, is_shown: fn(TestColor) -> Bool) {
       if is_shown(color_at(tab, Point { x, y })) { shown.push(i) }
     }
 
-    expect (plot.name, shown) == (plot.name, List.filled_by(alive, i => i))
+    expect (plot.name, shown) == (plot.name, living)
   }
 
   expect dead_buds_seen > 500
