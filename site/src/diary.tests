@@ -1,3 +1,5 @@
+import ./rules/advice { advise }
+import ./rules/harvest { pick }
 import ./rules/night { Night }
 import ./rules/orchard { orchards }
 import ./rules/units { celsius }
@@ -11,4 +13,24 @@ test "the chart has room for every reading" {
   readings = night.trees.flat_map(tree => tree.readings)
   expect scale.bottom < celsius(readings.min() else 0)
   expect celsius(readings.max() else 0) < scale.top
+}
+
+// The proofs leave overflows and indexes to be checked at run time, so this plays whole nights. The
+// player repeats a pattern, each part of which is so many ticks of turning and then of holding.
+test "any way of playing ends in a harvest that fits the chart" (
+  place: u8,
+  pattern: List<(u8, u8)>,
+) {
+  set_time_limit(4m)
+  rhythm =
+    pattern.flat_map(((up, down)) => List.filled(up, false) + List.filled(down, true)) + [false]
+  var night = Night(orchards[Int(place) % orchards.size])
+  while not night.is_over() {
+    night.advance(rhythm[night.tick() % rhythm.size])
+    expect advise(night) != :all_lost
+  }
+
+  expect pick(night)?.peaches == night.blossoms()
+  expect night.trees.all(tree => tree.readings.all(it => scale.bottom < celsius(it) < scale.top))
+  expect spells(night.holds).sum(((from, to)) => to - from) == night.holds.count(it => it)
 }
