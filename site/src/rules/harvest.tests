@@ -1,4 +1,5 @@
 // These also check that the game is worth playing: each night rewards the skill that it asks for.
+import ./advice { advise }
 import ./fan { Fan }
 import ./grid
 import ./orchard { Orchard, orchards }
@@ -63,6 +64,27 @@ test "tapping from dusk, a quarter of a second down and half a second up, earns 
   peaches = play(orchards[place], night => night.tick() % 15 < 5).peaches
   expect peaches == [2003, 1771, 1592, 1766, 1434][place]
   expect stars(orchards[place].goals, peaches) == 2
+}
+
+test "the same tapping from 25 seconds in earns three stars, except at Dry Creek" {
+  earned = orchards.map(
+    orchard => stars_for(orchard, night => night.tick() >= 500 and night.tick() % 15 < 5)
+  )
+  expect earned == [3, 3, 2, 3, 3]
+}
+
+// This grower holds when the fan points the way that the advice names, until it says to let go.
+fn does_as_advised(night: Night) -> Bool {
+  match advise(night) {
+    :frost(direction) => night.fan.heading == 45 * Int(direction)
+    :warming => true
+    else => false
+  }
+}
+
+test "doing just as the advice says earns two stars at most" {
+  expect orchards.map(orchard => stars_for(orchard, night => does_as_advised(night)))
+    == [1, 2, 0, 2, 1]
 }
 
 test "there's no harvest before sunrise" { expect pick(Night(orchards[0])) is none }
