@@ -4,6 +4,13 @@ A one-button game on a 2D canvas. On a still spring night, cold air pools in the
 
 It's written in Stet, whose pages are experimental. It has only been tried in Chromium.
 
+## Open questions
+
+1. **Should tapping without aiming do so well?** The fan blows at full strength from the first instant of a hold, so tapping spreads warmth over the whole orchard. That earns two stars from dusk, and three on four of the nights if it starts 25 s in. The fan could take a moment to spin up instead, which would need new goals and would make saved bests harder to match.
+2. **Should the advice be enough to win by?** It calls for a hold only once a tree is freezing, and a player who does just as it says earns fewer stars than one who taps from 25 s in. It could be retuned, together with the goals.
+3. **Should every click count?** The fan is read 20 times a second, so a press that begins and ends between two readings does nothing, as a touchpad's tap may. Each press could be stretched to a tick instead, which would help tapping further.
+4. **Should a reload keep the night?** Only the best harvests and the sound switch are saved, so a reload drops a night in progress, or its report. Saving the holds would be enough to replay either.
+
 ## Playing
 
 Choose one of five nights. Each takes 72 seconds.
@@ -21,26 +28,28 @@ At sunrise the harvest is mapped beside each tree's coldest moment. Point at a t
 
 ## The rules, and how each is checked
 
-The proofs are about the code in site/src/rules and the best harvests in site/src/records.stet. They cover every call that returns. That no call panics, by an overflow or an index out of range, isn't proved: those are checked at run time.
+The proofs are about the code in site/src/rules and the best harvests in site/src/records.stet. They cover every call that returns. That no call panics, by an overflow or an index out of range, isn't proved: those are checked at run time, and tested on whole nights of generated play.
 
 | Rule | Proved | Only tested |
 |-|-|-|
 | Cold air drains downhill. | Every tick drains the air. Draining neither makes nor loses heat, leaves the warm layer alone, and never warms the ground below any contour line, taken as a whole. Some cold does cross a line if, on any slope, the air above is no warmer than the air below, and is at least 0.0001° colder than the layer over it. | Which cells are neighbors, and the shape of the land. How fast cold drains, and how deep it gathers in the hollows. |
 | The fan only mixes warmth that's already there. | After a tick, each cell outside the draft is just as cooling, draining and the warm layer's evening out would have left it. In each cell inside it, the trees' air then gains exactly what the layer above it loses, and is never warmed past that layer. Whatever the player does, no tick adds heat to the air or to the warm layer as a whole, and no air gets warmer than the warmest that there was at dusk. | Each cell's bearing from the fan, and the draft's width and strength. The forecast, and how fast the air cools and the layer evens out. That the warmest air at dusk is the warm layer. |
-| Holding stops the fan, and blows hard. | The heading stays the same in just those ticks when the fan is held, and otherwise turns clockwise by a fixed step. A held fan stirs at least three times as much as a turning one. | How fast it turns. That keys, mice and fingers hold it and let it go, as a canceled touch does too. |
+| Holding stops the fan, and blows hard. | The heading stays the same in just those ticks when the fan is held, and otherwise turns clockwise by a fixed step. A held fan stirs at least three times as much as a turning one. | How fast it turns. That keys, mice and fingers hold it and let it go, as a canceled touch does too. That keeping a key down doesn't undo a pause. |
 | A tree loses blossoms by how cold it got, and for how long. | Each tree takes one reading at dusk and one in each tick, from the air of its own cell, and none is ever rewritten. Its loss is set by the sum, over its readings, of how far it was below the frost point. Warmer air takes none. A tree that was as cold or colder, for as long or longer, never has more left. | The numbers: frost is below −2 °C, and a blossom dies for each three minutes at one degree below that. Finding a cell's place in the list of cells. |
 | Lost blossoms never return. | No tick of a night adds a blossom to any tree. | That the canvas shows just the living ones. |
 | Each survivor yields one peach. | There's a harvest just when the night has had all its ticks. Each tree's peaches are its living blossoms, and the total is their sum. Its coldest moment is the first of its lowest readings. | That the canvas, the maps, the chart and the table show those figures, and that the land under the maps lies under the right trees. |
-| Your best harvest is kept. | Recording a harvest keeps the greater of it and that orchard's best, and changes no other orchard's. | That the page records each harvest, and that the browser keeps it. |
+| Your best harvest is kept. | Recording a harvest keeps the greater of it and that orchard's best, and changes no other orchard's. | That the page records each harvest, and that the browser keeps it. That a spare copy brings it back after a crash, and that the better of the two copies counts. |
+| The advice never hides a frost. | While the fan turns, it warns of frost just when a living tree is freezing. It never says to wait then, or calls a hold needless while such a tree is in the draft. It says that all is lost just when it is. | Which way it says the frost is, and each tree's bearing. When it says that frost is near, that it's off to one side, or that the layer is spent. |
 | A night takes 72 seconds. | | The pace at 4, 7, 60 and 144 frames a second, that a stall slows the night down, and that pausing or leaving the window stops it. |
 
-All that the page shows is only tested. Page tests play whole nights, and read back the gauges, the chart, and every tree on the maps and in the table. They sample the canvas for frost, the warm layer and the fan's aim. On one night they check each tree's blossoms and peaches bud by bud, apart from the tree behind the tower and dead buds that living ones overlap. Tests check when the fan and the ice are heard, but nobody has listened to the sounds.
+All that the page shows is only tested. Page tests play whole nights, and read back the gauges, the chart, and every tree on the maps and in the table. They sample the canvas for frost, the warm layer and the fan's aim. On one night they check each tree's blossoms and peaches bud by bud, apart from the buds behind the tower's mast and dead buds that living ones overlap. Tests check when the fan, the ice and the sunrise chime are heard, but nobody has listened to the sounds.
 
 The game's balance is tested on each night with a few automatic players, which says nothing of other ways to play:
 
 - One that aims at the trees that are near freezing earns three stars. It earns none if it starts on them at dusk, while they're still warm.
 - Leaving the fan alone earns none, and so does holding it all night on any of five headings.
-- Starting at dusk isn't always punished. Tapping all night without aiming, 0.25 s down and 0.5 s up, earns two stars on every night (2,003 peaches at Home Hollow).
+- Starting at dusk isn't always punished. Tapping all night without aiming, 0.25 s down and 0.5 s up, earns two stars on every night (2,003 peaches at Home Hollow). From 25 s in, it earns three everywhere but Dry Creek.
+- One that does just as the advice says earns 1, 2, 0, 2 and 1 stars on the five nights.
 
 ## Choices that the brief left open
 
