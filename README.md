@@ -4,22 +4,16 @@ A one-button game on a 2D canvas. On a still spring night, cold air pools in the
 
 It's written in Stet, whose pages are experimental. It has only been tried in Chromium.
 
-## Open questions
-
-1. **Should tapping without aiming do so well?** The fan blows at full strength from the first instant of a hold, so tapping spreads warmth over the whole orchard. That earns two stars from dusk, and three on four of the nights if it starts 25 s in. The fan could take a moment to spin up instead, which would need new goals and would make saved bests harder to match.
-2. **Should the advice be enough to win by?** It calls for a hold only once a tree is freezing, and a player who does just as it says earns fewer stars than one who taps from 25 s in. It could be retuned, together with the goals.
-3. **Should every click count?** The fan is read 20 times a second, so a press that begins and ends between two readings does nothing, as a touchpad's tap may. Each press could be stretched to a tick instead, which would help tapping further.
-4. **Should a reload keep the night?** Only the best harvests and the sound switch are saved, so a reload drops a night in progress, or its report. Saving the holds would be enough to replay either.
-
 ## Playing
 
-Choose one of five nights. Each takes 72 seconds.
+Choose one of five nights. Each takes 72 seconds. Its three goals, one for each star, are shown before it starts, and are marked on the blossom gauge while it lasts.
 
 - **Hold Space, the button or the orchard itself** to stop the fan and blow hard. Let go, and it turns again. P or Escape pauses, and M silences it.
-- **White ground is frost,** and blue blossoms are dying. The glowing sheet at the top of the tower is the warm layer, which goes dark where you've spent it.
+- **White ground is frost,** and blue blossoms are dying. The glowing sheet at the top of the tower is the warm layer, which dims where you draw on it and soon evens out.
+- **Aim at the frost.** The whole orchard shares one warm layer, so warmth that's wasted on high ground is lost to the hollows. The advice names the way to aim, and N, E, S and W are marked around the orchard.
 - **Don't spend it all early.** Warmth that's brought down is soon lost to the sky, so a long hold before the frost leaves less for when it's needed.
 
-At sunrise the harvest is mapped beside each tree's coldest moment. Point at a tree to see its whole night. Your best harvest from each orchard is kept in the browser.
+At sunrise the harvest is mapped beside each tree's coldest moment. Point at a tree, or tap it, to see a chart of its whole night. Both maps and the chart fit a window of 1366×650, and on a phone a tap leaves the whole chart in view. The table's four columns fit a phone 360 px wide. Your best harvest from each orchard is kept in the browser.
 
     stet run --watch    # serves it at http://127.0.0.1:8080, and needs Node 22.15 or later
     stet test           # the page tests need Chromium
@@ -44,21 +38,29 @@ The proofs are about the code in site/src/rules and the best harvests in site/sr
 
 All that the page shows is only tested. Page tests play whole nights, and read back the gauges, the chart, and every tree on the maps and in the table. They sample the canvas for frost, the warm layer and the fan's aim. On one night they check each tree's blossoms and peaches bud by bud, apart from the buds behind the tower's mast and dead buds that living ones overlap. Tests check when the fan, the ice and the sunrise chime are heard, but nobody has listened to the sounds.
 
-The game's balance is tested on each night with a few automatic players, which says nothing of other ways to play:
+## The balance
 
-- One that aims at the trees that are near freezing earns three stars. It earns none if it starts on them at dusk, while they're still warm.
-- Leaving the fan alone earns none, and so does holding it all night on any of five headings.
-- Starting at dusk isn't always punished. Tapping all night without aiming, 0.25 s down and 0.5 s up, earns two stars on every night (2,003 peaches at Home Hollow). From 25 s in, it earns three everywhere but Dry Creek.
-- One that does just as the advice says earns 1, 2, 0, 2 and 1 stars on the five nights.
+Watching the frost and aiming at it beats tapping or leaning on the button, on every night. These players say what that means:
+
+| Player | What it does | What it must earn |
+|-|-|-|
+| The aimer | Judges by the trees' present temperatures, and makes every hold last at least half a second. | Three stars, and at least 75 peaches more than every tapper and leaner. None if it starts at dusk, on trees that are still warm. |
+| Twelve tappers | Repeat one rhythm until dawn: 0.25 s down and 0.5 s up, 0.5 and 0.5, 1 and 1, or 2 and 1. The first press is at 0, 25 or 40 s. | Two stars at most. |
+| Sixteen leaners | Hold until dawn on one of the eight compass points, from the first time that the fan points there after 0 s or after 25 s. | One star at most. |
+| The beginner | Does just as the advice says, but lets go 0.4 s late. | At least one star, and at least two at Home Hollow. |
+| The idler | Never holds. | No star. |
 
 ## Choices that the brief left open
 
 - A turning fan mixes a little too, so the harvest is compared with what it would have saved by itself.
-- The warm layer is never refilled, but it slowly evens itself out. Its gauge shows its mean temperature.
+- The warm layer is never refilled, but it quickly evens itself out. Its gauge shows its mean temperature.
 - There's no chance in the weather, so the same holds always give the same harvest.
 - Temperatures are in Celsius, and are shown rounded down. Where a tree's lowest comes twice, its coldest moment is the first.
 - A frame that takes over a quarter of a second counts as a quarter of a second, so the night waits out a stall.
 - Leaving the window pauses the night, and lets go of the fan.
+- The fan is read 20 times a second, and a press that begins and ends between two of those ticks does nothing.
+- A reload drops the night in progress, and its report. Only the best harvests and the sound switch are saved.
+- A best is saved as a number of peaches, so when the goals change it keeps its number, and its stars follow the new goals.
 
 ## The code
 
