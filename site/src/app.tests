@@ -37,14 +37,14 @@ fn glows(tab: BrowserTab) -> List<Int> {
   [90.0, 180.0, 270.0].map(bearing => color_at(tab, camera.overhead(spot_at(bearing, 7.0))).r)
 }
 
-test "the warm layer goes dark on the side where the fan was held, and nowhere else" {
+test "the warm layer dims on the side where the fan is held, and hardly at all elsewhere" {
   tab = start_night(is_calm: true)
   wait(1500ms)
   before = glows(tab)
   tab.key_down("space")
   wait(8s)
   after = glows(tab)
-  expect 2 * after[0] < before[0]
+  expect after[0] < before[0] - 30
   expect (after[1] - before[1]).abs() < 10 and (after[2] - before[2]).abs() < 10
 }
 

@@ -5,7 +5,7 @@ import ./rules/grid
 import ./rules/harvest { Harvest }
 import ./words
 
-const scale = Scale { top: 4.5, bottom: -6.0 }
+const scale = Scale { top: 5.5, bottom: -6.0 }
 
 pub view Diary(harvest: Harvest, edit chosen: Int) {
   crop = harvest.crops[@chosen]

@@ -1,4 +1,4 @@
-import test_tabs { BrowserTab, wait }
+import test_tabs { BrowserTab, css, open_blank_tab, wait }
 import ./helpers { start_night, text_of }
 
 with test_tabs
@@ -14,13 +14,13 @@ test "a harvest outlasts a browser that's killed just after sunrise" {
   tab = start_night()
   wait(73s)
   crash(tab, none)
-  expect text_of(tab, ".nights small") == "1,615"
+  expect text_of(tab, ".nights small") == "1,614"
 }
 
-// Left alone, Home Hollow yields 1,615. Older builds read and write only the key "records".
+// Left alone, Home Hollow yields 1,614. Older builds read and write only the key "records".
 test "a crash leaves every orchard's best, whatever had been saved before the night" {
   set_time_limit(6m)
-  (earlier, expected) = each((1000, 1615), (2000, 2000))
+  (earlier, expected) = each((1000, 1614), (2000, 2000))
   tab = start_night()
   tab.store(:local, "records", saved_text(earlier))
   wait(73s)
@@ -41,6 +41,16 @@ test "the next harvest is judged against the one from just before a crash" {
   tab.click("Start the night")
   tab.key_down("space")
   wait(73s)
-  expect tab.is_visible("Your best here is 1,615.")
-  expect tab.stored(:local, "records") == saved_text(1615)
+  expect tab.is_visible("Your best here is 1,614.")
+  expect tab.stored(:local, "records") == saved_text(1614)
+}
+
+// Under the old goals, each of these had three stars.
+test "a best from before the goals changed keeps its number, and has the stars of the new goals" {
+  tab = open_blank_tab()
+  tab.store(:local, "records", `{"best":{"Home Hollow":2132,"Black Frost":1699,"Twin Bowls":2050}}`)
+  tab.visit("/")
+  expect text_of(tab, ".nights small") == "2,132|2,050|1,699"
+  earned = List.filled_by(5, i => tab.count(css(".nights button:nth-child({i + 1}) .earned")))
+  expect earned == [2, 3, 0, 0, 2]
 }

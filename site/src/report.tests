@@ -104,7 +104,7 @@ fn check_diary(tab: BrowserTab, night: Night, alone: Night) {
   (plot, dot) = (tab.bounding_box(css("#diary .plot")), tab.bounding_box(css("#diary .dot")))
   expect (dot.x + dot.width / 2.0).is_near(plot.x + plot.width * F64(tick) / 1440.0, 1.0)
   expect (dot.y + dot.height / 2.0).is_near(
-    plot.y + plot.height * (4.5 - F64(low) / 1e6) / 10.5,
+    plot.y + plot.height * (5.5 - F64(low) / 1e6) / 11.5,
     1.0,
   )
 }

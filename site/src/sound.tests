@@ -25,7 +25,7 @@ test "ice tinkles only once blossoms are dying, and M silences it" {
   tab = start_night("Dry Creek")
   wait(10s)
   expect Speaker.ring.calls.is_empty()
-  wait(6s)
+  wait(8s)
   tab.press("m")
   rung = Speaker.ring.calls.size
   wait(2s)

@@ -14,7 +14,7 @@ test "the verdict says which way the player's help went" {
 test "a night left alone ripens on the knoll only, and doesn't replace a better record" {
   set_time_limit(4m)
   tab = start_night()
-  tab.store(:local, "records", `{"best":{"Home Hollow":2000}}`)
+  tab.store(:local, "records", `{"best":{"Home Hollow":2132}}`)
   wait(71s)
   expect count_in_crown(tab, orchards[0], Point { x: -5.0, y: -3.0 }, is_icy) > 5
   expect count_in_crown(tab, orchards[0], Point { x: 5.0, y: 3.0 }, is_icy) == 0
@@ -23,8 +23,8 @@ test "a night left alone ripens on the knoll only, and doesn't replace a better 
   expect text_of(tab, "#peaches") == "{peaches.with_commas()} peaches"
   expect tab.texts(css(".verdict p")) == [
     "That's just what the fan would have saved by itself.",
-    "{1800 - peaches} more would earn the next star.",
-    "Your best here is 2,000.",
+    "{1900 - peaches} more would earn the next star.",
+    "Your best here is 2,132.",
   ]
   expect tab.attribute(css(".score .stars"), "aria-label") == "0 of 3 stars"
   tab.click("The orchard")
@@ -41,7 +41,7 @@ test "a night left alone ripens on the knoll only, and doesn't replace a better 
   wait(250ms)
   expect count_in_crown(tab, orchards[1], Point { x: -5.0, y: -3.0 }, is_pink) > 10
   expect text_of(tab, ".nights [aria-pressed=true]") == "Twin Bowls"
-  expect text_of(tab, ".nights small") == "2,000" and tab.count(css(".nights .earned")) == 2
+  expect text_of(tab, ".nights small") == "2,132" and tab.count(css(".nights .earned")) == 2
 }
 
 test "holding on through sunrise presses nothing, and a new record outlasts a reload" {
@@ -59,7 +59,7 @@ test "holding on through sunrise presses nothing, and a new record outlasts a re
   wait(4s)
   tab.key_up("space")
   peaches = replay(orchards[4], [(57, false), (2, true), (12, false), (1, true)]).blossoms()
-  expect text_of(tab, "#peaches") == "{peaches} peaches"
+  expect text_of(tab, "#peaches") == "{peaches.with_commas()} peaches"
   gain = peaches - replay(orchards[4], [(72, false)]).blossoms()
   expect tab.is_visible("That's {gain} more than the fan would have saved by itself.")
   expect tab.is_visible("That's your best here yet.") and tab.is_visible("Choose a night")
@@ -67,14 +67,15 @@ test "holding on through sunrise presses nothing, and a new record outlasts a re
   tab.click("Try again")
   expect text_of(tab, "h1, #clock, #blossoms") == "Black Frost|10:00 pm|2,400"
   tab.reload()
-  expect text_of(tab, ".nights small") == "{peaches}"
+  expect text_of(tab, ".nights small") == peaches.with_commas()
 }
 
-test "a night of tapping earns two stars, and a first harvest is kept but beats nothing" {
+test "tapping from 25 seconds in earns two stars, and a first harvest is kept but beats nothing" {
   set_time_limit(6m)
   tab = start_night(is_calm: true)
   expect tab.attribute(css(".gauges .stars"), "aria-label") == "3 of 3 stars"
-  for _ in 0..96 {
+  wait(25s)
+  for _ in 0..63 {
     tab.key_down("space")
     wait(250ms)
     tab.key_up("space")
@@ -82,16 +83,16 @@ test "a night of tapping earns two stars, and a first harvest is kept but beats 
   }
 
   wait(5s)
-  expect text_of(tab, "#peaches") == "2,003 peaches"
+  expect text_of(tab, "#peaches") == "2,176 peaches"
   expect tab.attribute(css(".score .stars"), "aria-label") == "2 of 3 stars"
   expect tab.count(css(".score .earned")) == 2
   expect tab.texts(css(".verdict p")) == [
-    "That's 388 more than the fan would have saved by itself.",
-    "97 more would earn the next star.",
+    "That's 562 more than the fan would have saved by itself.",
+    "74 more would earn the next star.",
   ]
-  expect tab.count(css("#diary rect.held")) == 96
+  expect tab.count(css("#diary rect.held")) == 63
 
   tab.reload()
-  expect tab.texts(css(".nights small")) == ["2,003"]
-  expect text_of(tab, ".nights button:first-child small") == "2,003"
+  expect tab.texts(css(".nights small")) == ["2,176"]
+  expect text_of(tab, ".nights button:first-child small") == "2,176"
 }

@@ -12,8 +12,8 @@ test "the gauges, the forecast and the advice follow the night" {
   set_time_limit(2m)
   tab = start_night("Dry Creek")
   expect text_of(tab, "#advice") == "No frost near. Let the fan turn, and save the warmth."
-  expect text_of(tab, "#forecast figcaption") == "Forecast: down to −3.2°, colder in hollows"
-  expect tab.attribute(css("#forecast polyline"), "points")?.contains(" 180,2.00 360,3.00 ") == true
+  expect text_of(tab, "#forecast figcaption") == "Forecast: down to −3.0°, colder in hollows"
+  expect tab.attribute(css("#forecast polyline"), "points")?.contains(" 180,1.60 360,2.90 ") == true
 
   wait(18s)
   night = replay(orchards[2], [(18, false)])
@@ -31,6 +31,8 @@ test "the gauges, the forecast and the advice follow the night" {
   (plot, dot) = (tab.bounding_box(css("#forecast .plot")), tab.bounding_box(css("#forecast .dot")))
   expect (dot.x + dot.width / 2.0).is_near(plot.x + plot.width / 4.0, 1.0)
 
+  // By now the fan has come round to the creek, in the southwest.
+  wait(3750ms)
   tab.key_down("space")
   wait(250ms)
   expect text_of(tab, "#advice") == "Warm air is coming down on the blossoms."
@@ -39,8 +41,8 @@ test "the gauges, the forecast and the advice follow the night" {
 test "a hold that has warmed the trees ahead is told of the frost to one side" {
   set_time_limit(2m)
   tab = start_night("Dry Creek")
-  wait(33s)
-  expect text_of(tab, "#advice") == "Frost in the south! Hold as the fan comes round to it."
+  wait(27750ms)
+  expect text_of(tab, "#advice") == "Frost in the southwest! Hold as the fan comes round to it."
   tab.set_frame_rate(20)
   tab.key_down("space")
   wait(350ms)

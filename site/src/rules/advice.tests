@@ -12,12 +12,18 @@ test "the advice follows the frost into the hollow, and says when to let go" {
   expect run(edit night, 605, false) == :frost(:southeast)
   expect run(edit night, 1, true) == :warming
   expect run(edit night, 30, true) == :not_needed
-  expect run(edit night, 200, true) == :spent
+}
+
+test "a hold on the hollow that began at dusk is told when the layer is spent" {
+  var night = Night(orchards[0])
+  expect run(edit night, 45, false) == :wait
+  expect run(edit night, 950, true) == :not_needed
+  expect run(edit night, 50, true) == :spent
 }
 
 test "a hold isn't called needless while a tree to one side of the draft is freezing" {
   var night = Night(orchards[2])
-  expect run(edit night, 660, false) == :frost(:south) and night.fan.heading == 180
+  expect run(edit night, 555, false) == :frost(:southwest) and night.fan.heading == 225
   advice = run(edit night, 7, true)
   (tree, plot) = (night.trees[48], grid.plots[48])
   expect tree.is_freezing() and tree.blossoms() > 0 and plot.cell.bearing() == 198

@@ -17,7 +17,7 @@ const chill_per_millimeter = 1200
 
 // Each of these is how many ticks its process would take to finish, if it kept its first pace.
 const drain_ticks = 120
-const spread_ticks = 250
+const spread_ticks = 8
 const cooling_ticks = 110
 
 // At most one part in this many of a cell's cold can slide to one neighbor in a tick.
@@ -120,7 +120,8 @@ fn sliding_cold(upper: Column, lower: Column) -> Int {
   max(min(room / drain_ticks, (upper.high - upper.low) / slide_limit), 0)
 }
 
-// The warm layer slowly evens itself out, so a patch that was drawn down borrows from those nearby.
+// The warm layer quickly evens itself out, so a patch that was drawn down borrows from the rest.
+// That's what makes aiming pay: warmth that's wasted on high ground is lost to the hollows too.
 pub fn spread(edit columns: [Column], links: [Link]) {
   claim heat(columns) == heat(old columns)
   claim every i, before in old columns { columns[i] == Column { ..before, high: columns[i].high } }

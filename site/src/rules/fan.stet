@@ -11,7 +11,7 @@ pub const half_width = 28
 
 // How much of the air is stirred in one tick, in the middle of the draft.
 const turning_share = 40
-const held_share = 800
+const held_share = 1600
 
 pub data Fan { heading: Bearing = 0, is_held: Bool = false }
 

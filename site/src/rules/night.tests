@@ -18,7 +18,7 @@ test "left alone, the hollow gets colder than the knoll and loses more" {
   expect hollow.temperature() == column_at(night, 5, 3).low
 }
 
-test "holding warms the trees ahead, and spends the layer over them and not elsewhere" {
+test "holding warms the trees ahead, and spends the layer over them far more than elsewhere" {
   var held = Night(orchards[0])
   run(edit held, 30, false)
   var turning = copy held
@@ -26,8 +26,18 @@ test "holding warms the trees ahead, and spends the layer over them and not else
   run(edit turning, 40, false)
   expect held.fan.heading == 90 and turning.fan.heading == 210
   expect column_at(held, 7, 0).low > column_at(turning, 7, 0).low + degree
-  expect column_at(held, 7, 0).high < column_at(turning, 7, 0).high - 2 * degree
-  expect column_at(held, -7, 0).high > 6 * degree - degree / 100
+  expect column_at(held, 7, 0).high < column_at(turning, 7, 0).high - 18 * degree / 10
+  expect column_at(held, -7, 0).high > 6 * degree - 6 * degree / 100
+}
+
+test "warmth that's wasted on the knoll is lost to the hollow too" {
+  var held = Night(orchards[0])
+  run(edit held, 105, false)
+  var turning = copy held
+  run(edit held, 360, true)
+  run(edit turning, 360, false)
+  expect held.fan.heading == 315
+  expect column_at(held, 5, 3).high < column_at(turning, 5, 3).high - degree / 4
 }
 
 test "a tree that has nothing left to lose isn't counted as freezing" {

@@ -54,7 +54,7 @@ pub const orchards: List<Orchard> = [
     dips: [dip(4.5, 4.0, (5.5, 4.8), 3.2), dip(-6.0, -5.0, (5.0, 5.0), -0.8)],
     forecast: [0.0, -1.2, -1.5, -1.7, -1.9, -2.1, -2.3, -2.5, -2.5],
     warm_layer: 6.0,
-    goals: [1800, 1950, 2100],
+    goals: [1900, 2025, 2250],
   },
   Orchard {
     name: "Twin Bowls",
@@ -67,7 +67,7 @@ pub const orchards: List<Orchard> = [
     ],
     forecast: [0.0, -1.2, -1.5, -1.7, -1.9, -2.1, -2.3, -2.6, -2.6],
     warm_layer: 6.0,
-    goals: [1500, 1700, 1900],
+    goals: [1600, 1850, 2050],
   },
   Orchard {
     name: "Dry Creek",
@@ -79,9 +79,9 @@ pub const orchards: List<Orchard> = [
       dip(-7.0, 2.0, (3.2, 4.5), 2.0),
       dip(2.0, -5.0, (6.0, 4.0), -0.8),
     ],
-    forecast: [0.0, -2.0, -3.0, -1.0, -0.2, -0.7, -2.6, -3.2, -2.0],
+    forecast: [0.0, -1.6, -2.9, -0.8, -0.2, -0.7, -2.7, -3.0, -1.4],
     warm_layer: 6.0,
-    goals: [1200, 1450, 1700],
+    goals: [1300, 1650, 1975],
   },
   Orchard {
     name: "Thin Blanket",
@@ -92,9 +92,9 @@ pub const orchards: List<Orchard> = [
       dip(6.0, -3.0, (4.0, 4.0), 2.6),
       dip(-5.0, -4.0, (4.0, 4.0), -0.8),
     ],
-    forecast: [0.0, -0.8, -1.0, -1.0, -1.0, -1.2, -2.0, -2.9, -3.0],
+    forecast: [0.0, -1.2, -1.4, -1.4, -1.4, -1.6, -1.8, -2.1, -2.8],
     warm_layer: 3.5,
-    goals: [1550, 1700, 1800],
+    goals: [2000, 2150, 2250],
   },
   Orchard {
     name: "Black Frost",
@@ -106,8 +106,8 @@ pub const orchards: List<Orchard> = [
       dip(-1.0, 7.0, (4.5, 3.4), 2.6),
       dip(1.0, -6.0, (4.0, 4.0), -0.8),
     ],
-    forecast: [0.0, -1.3, -1.7, -1.9, -2.1, -2.3, -2.5, -2.8, -2.8],
+    forecast: [0.0, -1.5, -1.8, -1.9, -2.0, -2.1, -2.3, -2.6, -3.3],
     warm_layer: 7.0,
-    goals: [1100, 1400, 1650],
+    goals: [1350, 1650, 1875],
   },
 ]

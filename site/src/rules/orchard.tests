@@ -3,12 +3,30 @@ import ./units { night_hours, night_ticks }
 test "the forecast runs straight from hour to hour, right up to sunrise" {
   creek = orchards[2]
   expect [0, 90, 180, 270, night_ticks].map(tick => creek.forecast_at(tick))
-    == [0, -1_000_000, -2_000_000, -2_500_000, -2_000_000]
+    == [0, -800_000, -1_600_000, -2_250_000, -1_400_000]
 }
 
 test "every night has a forecast for each hour, and three goals that rise" {
   for orchard in orchards {
     expect orchard.forecast.size == night_hours + 1
     expect orchard.goals.size == 3 and orchard.goals == orchard.goals.sorted()
+  }
+}
+
+test "each night's weather is true to its story" {
+  (home, creek, thin, black) = (orchards[0], orchards[2], orchards[3], orchards[4])
+  for hour in 1..night_hours {
+    expect 0.0 <= home.forecast[hour] - home.forecast[hour + 1] < 0.5
+    expect thin.forecast[hour] > thin.forecast[night_hours]
+  }
+
+  cold_spells = List
+    .filled_by(night_hours, hour => creek.forecast[hour] >= -2.0 > creek.forecast[hour + 1])
+    .count(it => it)
+  expect cold_spells == 2
+  for other in orchards {
+    expect other == thin or thin.warm_layer < 0.6 * other.warm_layer
+    expect other == black or black.forecast.sum() < other.forecast.sum()
+    expect other == black or black.forecast.any(low => other.forecast.all(it => low < it))
   }
 }
