@@ -3,6 +3,12 @@ import ./rules/night { Night }
 import ./rules/orchard { Orchard }
 import ./scene/camera { Camera, Point }
 
+// The canvas's size on phones held either way, at dusk and at night, and on larger screens.
+pub const canvas_sizes = [
+  (320.0, 250.0), (360.0, 282.0), (360.0, 326.0), (360.0, 395.0), (412.0, 570.0), (368.0, 360.0),
+  (572.0, 390.0), (768.0, 680.0), (998.0, 650.0), (1552.0, 1080.0),
+]
+
 pub fn camera_of(tab: BrowserTab) -> Camera {
   box = tab.bounding_box(css("#scene"))
   Camera(box.width, box.height)

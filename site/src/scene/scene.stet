@@ -9,6 +9,7 @@ import ./blanket { Blanket }
 import ./brush { Pen, Raster }
 import ./camera { Camera, Point }
 import ./color { blend, ease }
+import ./compass
 import ./land
 import ./layer { Area, Layer, in_steps }
 import ./mist { Mist }
@@ -73,11 +74,13 @@ pub fn Scene.draw(edit self, pen: Pen, camera: Camera, night: Night, ripeness: F
   progress = in_steps(F64(night.tick()) / F64(night_ticks), 360.0)
   daylight = blend(0.4 * ease(progress, 0.82, 1.0), 1.0, ease(ripeness, 0.0, 0.7))
   @draw_backdrop(pen, camera, progress, daylight)
-  if ripeness < 0.4 { @draw_air(pen, camera, ease(ripeness, 0.4, 0.0)) }
+  nighttime = ease(ripeness, 0.4, 0.0)
+  if nighttime > 0.0 { @draw_air(pen, camera, nighttime) }
   @draw_rows(pen, camera, night, daylight, ripeness)
   @petals.draw(pen, camera, @orchard)
   @wind.draw(pen, camera)
   land.draw_fence(pen, camera, @orchard, 90, daylight)
+  if nighttime > 0.0 { compass.draw(pen, camera, @orchard, nighttime) }
 }
 
 fn Scene.draw_air(self, pen: Pen, camera: Camera, opacity: F64) {
