@@ -110,6 +110,12 @@ dialog.pause button { height: 2.6rem }
 .stars .earned { color: #ffd166 }
 .stars .earned svg { fill: currentColor }
 
+.at-dusk .buttons { flex-wrap: wrap }
+.goals { display: flex; flex: 0 0 100%; justify-content: space-between; margin: 0; padding: 0; container-type: inline-size }
+.goals li { display: flex; align-items: center; gap: 0.25rem; margin: 0 }
+.goals .stars > :not(.earned) { display: none }
+@container (max-width: 18rem) { .goals .unit { display: none } }
+
 .place:focus { outline: none }
 .score { display: grid; gap: 0.4rem }
 .score .stars { font-size: 1.8rem }
@@ -197,8 +203,9 @@ dialog.pause button { height: 2.6rem }
 .ledger :is(th, td) { padding-inline-end: 1rem; background: #141a3a }
 
 .gauges dt { display: flex; align-items: center; gap: 0.5rem; font-size: 0.95rem }
-.bar { grid-column: 1 / -1; height: 5px; border-radius: 3px; overflow: hidden; background: var(--line) }
-.bar span { display: block; height: 100%; background: var(--tone) }
+.bar { position: relative; grid-column: 1 / -1; height: 5px; border-radius: 3px; background: var(--line) }
+.bar span { display: block; height: 100%; border-radius: inherit; background: var(--tone) }
+.bar .goal { position: absolute; inset-block: -3px; width: 2px; background: #ffd166; box-shadow: 0 0 0 1px var(--night); translate: -50% }
 
 #forecast { margin: 0; --tone: var(--ink) }
 #forecast figcaption { margin: 0 0 0.4rem; color: var(--dim); font-size: 0.85rem }
@@ -255,11 +262,15 @@ dialog.pause button { height: 2.6rem }
 
 @media (max-height: 700px) and (max-aspect-ratio: 1), (max-height: 380px) {
   .gauges + #forecast { display: none }
+  .at-dusk h1 { margin: 0 }
+  .lead { line-height: 1.3 }
+  .at-dusk .nights button { height: 2.2rem }
 }
 
 @media (max-aspect-ratio: 1), (max-width: 560px) {
   .game { grid-template: "stage" minmax(0, 1fr) "panel" auto / minmax(0, 1fr); height: 100dvh }
   .panel { max-height: 56dvh; border-right: none; border-top: 1px solid var(--line) }
+  .at-dusk .panel { max-height: max(56dvh, 100dvh - 280px) }
   .nights { grid-template-columns: 1fr 1fr }
   .nights button { height: 2.4rem; padding-inline: 0.55rem; gap: 0.2rem }
   .report { padding-inline: 0.6rem }

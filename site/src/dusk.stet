@@ -4,7 +4,7 @@ import ./game
 import ./records
 import ./rules/orchard { Orchard, orchards }
 import ./sound
-import ./stars { Stars }
+import ./stars { Goals, Stars }
 
 // The focus moves on, so that Space starts the night that was just chosen.
 fn choose(orchard: Orchard) {
@@ -34,6 +34,7 @@ pub view Dusk() {
   <p class="story">{game.night.orchard.story}</p>
   <Forecast orchard={game.night.orchard} tick={0}/>
   <div class="buttons">
+    <Goals goals={game.night.orchard.goals}/>
     <button id="start" class="primary" autofocus on.click={game.start()}>"Start the night"</button>
     <sound.Switch/>
   </div>

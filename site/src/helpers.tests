@@ -5,7 +5,7 @@ import ./scene/camera { Camera, Point }
 
 // The canvas's size on phones held either way, at dusk and at night, and on larger screens.
 pub const canvas_sizes = [
-  (320.0, 250.0), (360.0, 282.0), (360.0, 326.0), (360.0, 395.0), (412.0, 570.0), (368.0, 360.0),
+  (320.0, 250.0), (360.0, 280.0), (360.0, 326.0), (360.0, 395.0), (412.0, 570.0), (368.0, 360.0),
   (572.0, 390.0), (768.0, 680.0), (998.0, 650.0), (1552.0, 1080.0),
 ]
 
@@ -65,3 +65,12 @@ pub fn replay(orchard: Orchard, spells: [(Int, Bool)]) -> Night {
 pub fn is_peach(color: TestColor) -> Bool { color.r > 200 and color.r > color.g > color.b + 30 }
 
 pub fn is_icy(color: TestColor) -> Bool { color.b > 220 and color.b > color.r + 90 }
+
+// Whether all of the element shows through the box that scrolls it.
+pub fn is_in_view(tab: BrowserTab, selector: Str, within: Str) -> Bool {
+  (box, frame) = (tab.bounding_box(css(selector)), tab.bounding_box(css(within)))
+  box.x >= frame.x
+    and box.y >= frame.y
+    and box.x + box.width <= frame.x + frame.width
+    and box.y + box.height <= frame.y + frame.height
+}

@@ -10,3 +10,16 @@ pub view Stars(goals: [Int], peaches: Int) {
     }
   </span>
 }
+
+// How many peaches each star takes.
+pub view Goals(goals: [Int]) {
+  <ol class="goals" aria-label="Goals">
+    for i, goal in goals key i {
+      <li>
+        <Stars goals={goals} peaches={goal}/>
+        {goal.with_commas()}
+        if i == goals.size - 1 { <span class="unit">" peaches"</span> }
+      </li>
+    }
+  </ol>
+}

@@ -35,7 +35,11 @@ view Gauges() {
     <div class="blossoms">
       <dt>"Blossoms " <Stars goals={game.night.orchard.goals} peaches={@blossoms}/></dt>
       <dd id="blossoms">{@blossoms.with_commas()}</dd>
-      <Bar part={@blossoms} whole={grid.plots.size * blossoms_per_tree}/>
+      <Bar
+        part={@blossoms}
+        whole={grid.plots.size * blossoms_per_tree}
+        goals={game.night.orchard.goals}
+      />
     </div>
     <div class="warmth">
       <dt>"Warm layer"</dt>
@@ -62,9 +66,12 @@ view Legend() {
   </ul>
 }
 
-view Bar(part: Int, whole: Int) {
+view Bar(part: Int, whole: Int, goals: List<Int> = []) {
   <dd class="bar" aria-hidden="true">
     <span style.width="{F64(1000 * max(part, 0) / whole) / 10.0}%"></span>
+    for i, goal in goals key i {
+      <i class="goal" style.left="{100.0 * F64(goal) / F64(whole)}%"></i>
+    }
   </dd>
 }
 

@@ -48,3 +48,15 @@ test "a hold that has warmed the trees ahead is told of the frost to one side" {
   wait(350ms)
   expect text_of(tab, "#advice") == "The frost is off to one side. Let go, and aim at it."
 }
+
+test "the blossom gauge has a mark at each goal's share of 2,400, on a phone too" {
+  (width, height) = each((360, 740), (1366, 650))
+  tab = start_night("Black Frost")
+  tab.resize(width, height)
+  (bar, marks) = (tab.bounding_box(css(".blossoms .bar")), tab.bounding_boxes(css(".bar .goal")))
+  expect marks.size == 3
+  for i, goal in [1350.0, 1650.0, 1875.0] {
+    expect marks[i].overlaps(bar)
+    expect (marks[i].x + marks[i].width / 2.0).is_near(bar.x + bar.width * goal / 2400.0, 0.5)
+  }
+}
