@@ -282,3 +282,10 @@ dialog.pause button { height: 2.6rem }
   .map { width: min(100%, 26rem) }
   .best small { display: none }
 }
+
+/* The table's own column widths add up to more than a phone has, so these go by what's in them. */
+@media (max-width: 840px) {
+  .ledger table { width: 100%; min-width: 0; table-layout: auto }
+  .ledger :is(col, th) { width: auto !important }
+  .ledger :is(th, td) { padding-inline: 0 0.5rem }
+}

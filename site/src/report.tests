@@ -1,5 +1,5 @@
 import test_tabs { BrowserTab, css, wait }
-import ./helpers { replay, start_night, text_of }
+import ./helpers { is_in_view, replay, start_night, text_of }
 import ./rules/grid
 import ./rules/night { Night }
 import ./rules/orchard { orchards }
@@ -146,4 +146,34 @@ test "the report shows what happened to every tree" {
   for map in ["#harvest-map", "#cold-map"] { check_land(tab, map, night) }
   check_diary(tab, night, replay(orchards[2], [(72, false)]))
   check_ledger(tab, night)
+}
+
+fn check_ledger_fits(tab: BrowserTab) {
+  tab.resize(360, 740)
+  tab.click("Every tree")
+  expect tab.texts(css(".ledger th")) == ["Tree", "Peaches", "Coldest", "When"]
+
+  // Sorting adds an arrow to a heading, and brings other figures to the top.
+  for column in 1..=4 {
+    tab.click(css(".ledger th:nth-child({column}) button"))
+    expect is_in_view(tab, ".ledger th:nth-child({column})", ".report")
+    expect not tab.overflows_horizontally(css(".ledger th:nth-child({column}) button > span"))
+    expect not tab.overflows_horizontally(css(".ledger [aria-rowindex='2'] td:nth-child({column})"))
+    expect ["html", ".report", ".ledger > div"].all(box => not tab.overflows_horizontally(css(box)))
+  }
+
+  expect tab.texts(css(".ledger td"))[3].starts_with("12:")
+}
+
+// Trees that are warmed through the second frost were coldest at twelve something, which is the
+// longest time to write.
+test "the report fits a small screen" {
+  set_time_limit(4m)
+  tab = start_night("Dry Creek", is_calm: true)
+  wait(42s)
+  tab.key_down("space")
+  wait(31s)
+  tab.key_up("space")
+  wait(5s)
+  check_ledger_fits(tab)
 }
