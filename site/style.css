@@ -167,7 +167,7 @@ dialog.pause button { height: 2.6rem }
 .plot polyline.alone { stroke-width: 1.2 }
 .plot .frost { fill: #7cc6ff30 }
 .plot .held { fill: var(--tone) }
-.plot .zero { stroke: var(--line); vector-effect: non-scaling-stroke }
+.plot line { stroke: var(--line); vector-effect: non-scaling-stroke }
 .level { position: absolute; left: 0.35rem; color: var(--ice); font-size: 0.72rem }
 .level.mark { left: auto; right: 0.35rem; color: var(--dim); translate: 0 -100% }
 .hours { display: flex; justify-content: space-between; color: var(--dim); font-size: 0.75rem }
@@ -187,8 +187,12 @@ dialog.pause button { height: 2.6rem }
   translate: -50% -50%;
 }
 
-#diary { margin-top: 0.8rem }
+#diary { margin-top: 0.8rem; scroll-margin: 0.4rem }
 #diary .plot { height: 9rem }
+
+/* A tree's night often ends near −4°, so the marks are beside the chart, where its line can't cross them. */
+#diary .chart { padding-right: 1.9rem }
+#diary .mark { left: calc(100% + 0.5rem); right: auto; white-space: nowrap; translate: 0 -50% }
 #diary figcaption { display: flex; flex-wrap: wrap; align-items: center; gap: 0.4rem 0.8rem; margin-bottom: 0.5rem }
 #diary select { width: auto; background-color: #1d2348 }
 #tree-story { flex: 1 0 20rem; max-width: 100%; color: var(--ink) }
@@ -277,8 +281,20 @@ dialog.pause button { height: 2.6rem }
   .at-dusk .chart { display: none }
 }
 
+/* In a short window, the headings and the chart give up room, so that the maps needn't shrink much. */
+@media (max-height: 720px), (max-width: 680px) {
+  .maps h2 { margin: 0; font-size: 1.15rem }
+  .map { width: min(100%, max(19rem, 100dvh - 19rem)) }
+  #diary .plot { height: 6.5rem }
+}
+
+/* The chart goes between the maps, so that it's next to whichever one is tapped. */
 @media (max-width: 680px) {
-  .maps { grid-template-columns: 1fr }
+  .report [role="tabpanel"] { display: grid; grid-template-columns: minmax(0, 1fr) }
+  .maps { display: contents }
+  #cold-map { order: 1; margin-top: 0.8rem }
+  #tree-story { flex: 1 }
+  .key { flex-basis: 100% }
   .map { width: min(100%, 26rem) }
   .best small { display: none }
 }

@@ -1,7 +1,10 @@
 // A chart of temperature through the night. Inside it, x is in ticks and y is in degrees below
 // zero, so it stretches to any size. Its labels are HTML, which doesn't stretch.
 import ./rules/tree { frost_point }
-import ./rules/units { celsius, night_ticks }
+import ./rules/units { celsius, degree, night_ticks }
+
+// A chart that reaches this far down has a mark here, to show how hard a frost was.
+const hard_frost = -4 * degree
 
 // `top` and `bottom` are in degrees.
 pub data Scale { top: F64, bottom: F64 }
@@ -14,6 +17,8 @@ fn Scale.down(self, temperature: Int) -> F64 {
 // The dot marks one moment, as a tick and a temperature.
 pub view Chart(label: Str, scale: Scale, dot: (Int, Int), children: view()) {
   frost = -celsius(frost_point)
+  hard = -celsius(hard_frost)
+  has_hard_frost = scale.bottom < celsius(hard_frost)
 
   <div class="chart">
     <div class="plot">
@@ -24,11 +29,15 @@ pub view Chart(label: Str, scale: Scale, dot: (Int, Int), children: view()) {
         aria-label={label}
       >
         <rect class="frost" y={frost} width={night_ticks} height={-scale.bottom - frost}/>
-        <line class="zero" x2={night_ticks}/>
+        <line x2={night_ticks}/>
+        if has_hard_frost { <line x2={night_ticks} y1={hard} y2={hard}/> }
         children()
       </svg>
       <span class="level mark" style.top="{scale.down(0)}%">"0°"</span>
       <span class="level mark" style.top="{scale.down(frost_point)}%">"−2°"</span>
+      if has_hard_frost {
+        <span class="level mark" style.top="{scale.down(hard_frost)}%">"−4°"</span>
+      }
       <span class="level" style.top="{scale.down(frost_point)}%">"frost"</span>
       <span
         class="dot"

@@ -38,6 +38,12 @@ pub view Maps(harvest: Harvest, edit chosen: Int) {
   </div>
 }
 
+// On a phone the diary may be out of sight. It's drawn first, since its words can change its height.
+fn show_diary() {
+  await next_draw()
+  Window.scroll_into_view("diary")
+}
+
 // The diary's list of trees makes the same choice from a keyboard.
 view TreeMap(harvest: Harvest, edit chosen: Int, label: Str, marker: view(Crop)) {
   <div class="map">
@@ -55,7 +61,10 @@ view TreeMap(harvest: Harvest, edit chosen: Int, label: Str, marker: view(Crop))
           class.chosen={i == @chosen}
           transform="translate({plot.cell.x} {plot.cell.y})"
           on.pointermove={if not event.touch { @chosen = i }}
-          on.click={@chosen = i}
+          on.click={
+            @chosen = i
+            await show_diary()
+          }
         >
           <rect x="-1" y="-1.15" width="2" height="3" rx="0.5"/>
           marker(harvest.crops[i])

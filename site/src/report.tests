@@ -148,6 +148,38 @@ test "the report shows what happened to every tree" {
   check_ledger(tab, night)
 }
 
+fn check_maps_and_chart_fit(tab: BrowserTab) {
+  tab.resize(1366, 650)
+  expect tab.bounding_box(css(".report")).height == 650.0
+  for part in ["[role=tablist]", "#harvest-map", "#cold-map", "#diary", "#diary .hours"] {
+    expect is_in_view(tab, part, ".report")
+  }
+
+  // Each temperature is written beside its own level, on a chart from 5.5° down to −6°.
+  expect tab.texts(css("#diary .mark")) == ["0°", "−2°", "−4°"]
+  plot = tab.bounding_box(css("#diary .plot"))
+  for i, mark in tab.bounding_boxes(css("#diary .mark")) {
+    expect (mark.y + mark.height / 2.0).is_near(
+      plot.y + plot.height * (5.5 + 2.0 * F64(i)) / 11.5,
+      1.0,
+    )
+  }
+}
+
+// A1 is at the top of each map, and G6 at the bottom.
+fn check_taps(tab: BrowserTab, width: Int, height: Int) {
+  tab.resize(width, height)
+  for map in ["#harvest-map", "#cold-map"] {
+    for (tree, turn) in [(0, -2000.0), (59, 2000.0)] {
+      tab.scroll_by(css(".report"), 0.0, turn)
+      tab.tap(css("{map} .tree:nth-of-type({tree + 1})"))
+      expect tab.value("Tree") == "{tree}"
+      expect is_in_view(tab, "#diary", ".report") and is_in_view(tab, "#diary .hours", ".report")
+      expect tab.bounding_boxes(css("#diary .mark")).all(mark => mark.x + mark.width <= F64(width))
+    }
+  }
+}
+
 fn check_ledger_fits(tab: BrowserTab) {
   tab.resize(360, 740)
   tab.click("Every tree")
@@ -175,5 +207,7 @@ test "the report fits a small screen" {
   wait(31s)
   tab.key_up("space")
   wait(5s)
+  check_maps_and_chart_fit(tab)
+  for (width, height) in [(360, 740), (360, 640), (844, 390)] { check_taps(tab, width, height) }
   check_ledger_fits(tab)
 }

@@ -13,6 +13,7 @@ test "the gauges, the forecast and the advice follow the night" {
   tab = start_night("Dry Creek")
   expect text_of(tab, "#advice") == "No frost near. Let the fan turn, and save the warmth."
   expect text_of(tab, "#forecast figcaption") == "Forecast: down to −3.0°, colder in hollows"
+  expect text_of(tab, "#forecast .mark") == "0°|−2°"
   expect tab.attribute(css("#forecast polyline"), "points")?.contains(" 180,1.60 360,2.90 ") == true
 
   wait(18s)
