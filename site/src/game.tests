@@ -27,3 +27,23 @@ test "a stall slows the night down, and the lost time is never made up" {
   wait(3s)
   expect text_of(tab, "#clock") == "10:25 pm"
 }
+
+test "presses that fall between two ticks do nothing" {
+  set_time_limit(2m)
+  tab = start_night(is_calm: true)
+  for _ in 0..12 {
+    tab.press("space")
+    wait(250ms)
+  }
+
+  expect text_of(tab, "#warm-layer")
+    == words.degrees(replay(orchards[0], [(3, false)]).warm_layer())
+}
+
+test "a reload drops the night" {
+  tab = start_night("Twin Bowls")
+  wait(1s)
+  tab.reload()
+  tab.click("Start the night")
+  expect text_of(tab, "h1, #clock") == "Home Hollow|10:00 pm"
+}
