@@ -36,7 +36,7 @@ The proofs are about the code in site/src/rules and the best harvests in site/sr
 | The advice never hides a frost. | While the fan turns, it warns of frost just when a living tree is freezing. It never says to wait then, or calls a hold needless while such a tree is in the draft. It says that all is lost just when it is. | Which way it says the frost is, and each tree's bearing. When it says that frost is near, that it's off to one side, or that the layer is spent. |
 | A night takes 72 seconds. | | The pace at 4, 7, 60 and 144 frames a second, that a stall slows the night down, and that pausing or leaving the window stops it. |
 
-All that the page shows is only tested. Page tests play whole nights, and read back the gauges, the chart, and every tree on the maps and in the table. They sample the canvas for frost, the warm layer and the fan's aim. On one night they check each tree's blossoms and peaches bud by bud, apart from the buds behind the tower's mast and dead buds that living ones overlap. Tests check when the fan, the ice and the sunrise chime are heard, but nobody has listened to the sounds.
+All that the page shows is only tested. Page tests play whole nights, and read back the gauges, the chart, and every tree on the maps and in the table. They sample the canvas for frost, the warm layer and the fan's aim. On one night they check each tree's blossoms and peaches bud by bud, apart from the buds behind the tower's mast and dead buds that living ones overlap. They measure the goals, the table and the chart on a 360×740 phone, and the goals, the maps and the chart at 1366×650. Other tests check that the compass marks clear the trees, the mast and the blades at ten sizes of canvas. Which letter is painted on a mark isn't read back. Tests check when the fan, the ice and the sunrise chime are heard, but nobody has listened to the sounds.
 
 ## The balance
 
@@ -49,6 +49,8 @@ Watching the frost and aiming at it beats tapping or leaning on the button, on e
 | Sixteen leaners | Hold until dawn on one of the eight compass points, from the first time that the fan points there after 0 s or after 25 s. | One star at most. |
 | The beginner | Does just as the advice says, but lets go 0.4 s late. | At least one star, and at least two at Home Hollow. |
 | The idler | Never holds. | No star. |
+
+None of this is proved. A test plays every one of these players on every night, and since the weather has no chance in it, that settles how each fares. It says nothing of other ways to play. The aimer is tried worrying at −1.4°, −1.6° and −1.8°, and the 75 peaches are counted from the one at −1.6°. The beginner is tried holding just on the named compass point, and from the edge of that point's eighth of the circle.
 
 ## Choices that the brief left open
 
