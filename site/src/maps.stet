@@ -38,7 +38,8 @@ pub view Maps(harvest: Harvest, edit chosen: Int) {
   </div>
 }
 
-// On a phone the diary may be out of sight. It's drawn first, since its words can change its height.
+// On a phone the diary may be out of sight. It's drawn first, since its words can change its
+// height.
 fn show_diary() {
   await next_draw()
   Window.scroll_into_view("diary")
