@@ -6,19 +6,37 @@ It's written in Stet, whose pages are experimental. It has only been tried in Ch
 
 ## Playing
 
-Choose one of five nights. Each takes 72 seconds. Its three goals, one for each star, are shown before it starts, and are marked on the blossom gauge while it lasts.
+Choose one of five orchards, and "One night" or "Whole spring". A night takes 72 seconds. The three goals, one for each star, are shown before it starts, and are marked on the blossom gauge while it lasts.
 
 - **Hold Space, the button or the orchard itself** to stop the fan and blow hard. Let go, and it turns again. P or Escape pauses, and M silences it.
 - **White ground is frost,** and blue blossoms are dying. The glowing sheet at the top of the tower is the warm layer, which dims where you draw on it and soon evens out.
 - **Aim at the frost.** The whole orchard shares one warm layer, so warmth that's wasted on high ground is lost to the hollows. The advice names the way to aim, and N, E, S and W are marked around the orchard.
 - **Don't spend it all early.** Warmth that's brought down is soon lost to the sky, so a long hold before the frost leaves less for when it's needed.
 
-At sunrise the harvest is mapped beside each tree's coldest moment. Point at a tree, or tap it, to see a chart of its whole night. Both maps and the chart fit a window of 1366×650, and on a phone a tap leaves the whole chart in view. The table's four columns fit a phone 360 px wide. Your best harvest from each orchard is kept in the browser.
+At sunrise the harvest is mapped beside each tree's coldest moment. Point at a tree, or tap it, to see a chart of its whole night. Both maps and the chart fit a window of 1366×650, and on a phone a tap leaves the whole chart in view. The table's four columns fit a phone 360 px wide. Each orchard's best night and best spring are kept in the browser, and the list shows them as numbers, on a phone too.
 
     stet run --watch    # serves it at http://127.0.0.1:8080, and needs Node 22.15 or later
     stet test           # the page tests need Chromium
     stet prove
     stet release        # writes the site to site/dist
+
+## A whole spring
+
+A spring is three nights on one orchard's land. Each dusk brings fresh air and a fresh warm layer, and the fan starts at north. Everything that shows, sounds or warns of frost follows the night's frost point, which is −2° for a single night.
+
+| Night | Frost point | Warm layer | The trees have |
+|-|-|-|-|
+| Pink Bud | −3° | 4° | tight buds |
+| Full Bloom | −2° | 6° | open blossoms |
+| Petal Fall | −1° | 5° | pale blossoms among first leaves |
+
+- **The trees carry over.** Each begins a night exactly as the last sunrise left it, with any harm that hasn't yet killed a whole blossom.
+- **The first two sunrises** bring no peaches and record no best. They report the blossoms left and those lost that night.
+- **The third** turns each survivor into a peach, and ends the spring. Its report shows the cold of whichever night you pick. "Had you never held" means never in this spring.
+- **Each orchard has at most one spring under way,** which is saved at each sunrise. Reloading, leaving or restarting an unfinished night drops only that night.
+- **A finished night counts once,** and only "Start the spring over" undoes it. That asks first, and drops no best.
+- **A night counts only if the saved spring is still as it was at its dusk.** If another tab has moved it on or started it over, the page says so, and offers the spring as it's saved.
+- **A saved spring that can't be read is dropped,** and costs no best.
 
 ## The rules, and how each is checked
 
@@ -40,7 +58,7 @@ All that the page shows is only tested. Page tests play whole nights, and read b
 
 ## The balance
 
-Watching the frost and aiming at it beats tapping or leaning on the button, on every night. These players say what that means:
+Watching the frost and aiming at it beats tapping or leaning on the button, on every night and in every spring. These players say what that means. In a spring, each does the same on every night, and the aimer's worries move with the frost point.
 
 | Player | What it does | What it must earn |
 |-|-|-|
