@@ -1,10 +1,11 @@
 // A chart of temperature through the night. Inside it, x is in ticks and y is in degrees below
 // zero, so it stretches to any size. Its labels are HTML, which doesn't stretch.
-import ./rules/tree { frost_point }
 import ./rules/units { celsius, degree, night_ticks }
+import ./words
 
-// A chart that reaches this far down has a mark here, to show how hard a frost was.
-const hard_frost = -4 * degree
+// There's a mark at the frost point, and one this far to each side of it if the chart reaches that
+// far. Marks that were any closer would overlap on a phone.
+const mark_spacing = 2 * degree
 
 // `top` and `bottom` are in degrees.
 pub data Scale { top: F64, bottom: F64 }
@@ -15,10 +16,11 @@ fn Scale.down(self, temperature: Int) -> F64 {
 }
 
 // The dot marks one moment, as a tick and a temperature.
-pub view Chart(label: Str, scale: Scale, dot: (Int, Int), children: view()) {
+pub view Chart(label: Str, scale: Scale, frost_point: Int, dot: (Int, Int), children: view()) {
   frost = -celsius(frost_point)
-  hard = -celsius(hard_frost)
-  has_hard_frost = scale.bottom < celsius(hard_frost)
+  marks = [frost_point + mark_spacing, frost_point, frost_point - mark_spacing].filter(
+    mark => scale.bottom < celsius(mark)
+  )
 
   <div class="chart">
     <div class="plot">
@@ -29,14 +31,15 @@ pub view Chart(label: Str, scale: Scale, dot: (Int, Int), children: view()) {
         aria-label={label}
       >
         <rect class="frost" y={frost} width={night_ticks} height={-scale.bottom - frost}/>
-        <line x2={night_ticks}/>
-        if has_hard_frost { <line x2={night_ticks} y1={hard} y2={hard}/> }
+        for mark in marks {
+          if mark != frost_point {
+            <line x2={night_ticks} y1={-celsius(mark)} y2={-celsius(mark)}/>
+          }
+        }
         children()
       </svg>
-      <span class="level mark" style.top="{scale.down(0)}%">"0°"</span>
-      <span class="level mark" style.top="{scale.down(frost_point)}%">"−2°"</span>
-      if has_hard_frost {
-        <span class="level mark" style.top="{scale.down(hard_frost)}%">"−4°"</span>
+      for mark in marks {
+        <span class="level mark" style.top="{scale.down(mark)}%">{words.whole_degrees(mark)}</span>
       }
       <span class="level" style.top="{scale.down(frost_point)}%">"frost"</span>
       <span

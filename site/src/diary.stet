@@ -25,7 +25,12 @@ pub view Diary(harvest: Harvest, edit chosen: Int) {
         <li class="held">"Fan held"</li>
       </ul>
     </figcaption>
-    <Chart label="The tree's temperature" scale={scale} dot={(crop.coldest_tick, crop.coldest)}>
+    <Chart
+      label="The tree's temperature"
+      scale={scale}
+      frost_point={game.night.weather.frost_point}
+      dot={(crop.coldest_tick, crop.coldest)}
+    >
       for (from, to) in spells(game.night.holds) key from {
         <rect
           class="held"

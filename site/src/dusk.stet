@@ -32,7 +32,7 @@ pub view Dusk() {
     }
   </div>
   <p class="story">{game.night.orchard.story}</p>
-  <Forecast orchard={game.night.orchard} tick={0}/>
+  <Forecast weather={game.night.weather} tick={0}/>
   <div class="buttons">
     <Goals goals={game.night.orchard.goals}/>
     <button id="start" class="primary" autofocus on.click={game.start()}>"Start the night"</button>

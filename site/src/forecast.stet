@@ -1,11 +1,12 @@
 import ./chart { Chart, Line, Scale }
-import ./rules/orchard { Orchard }
-import ./rules/units { from_celsius, ticks_per_hour }
+import ./rules/units { celsius, from_celsius, ticks_per_hour }
+import ./rules/weather { Weather }
 import ./words
 
 // The night's forecast, with a dot at this tick.
-pub view Forecast(orchard: Orchard, tick: Int) {
-  live hourly = orchard.forecast.map(degrees => from_celsius(degrees))
+pub view Forecast(weather: Weather, tick: Int) {
+  live hourly = weather.forecast.map(degrees => from_celsius(degrees))
+  live frost = celsius(weather.frost_point)
 
   <figure id="forecast">
     <figcaption>
@@ -13,8 +14,9 @@ pub view Forecast(orchard: Orchard, tick: Int) {
     </figcaption>
     <Chart
       label="The forecast for each hour"
-      scale={Scale { top: 1.2, bottom: -3.8 }}
-      dot={(tick, orchard.forecast_at(tick))}
+      scale={Scale { top: @frost + 3.2, bottom: @frost - 1.8 }}
+      frost_point={weather.frost_point}
+      dot={(tick, weather.forecast_at(tick))}
     >
       <Line temperatures={@hourly} spacing={ticks_per_hour}/>
     </Chart>

@@ -4,7 +4,7 @@ import browser
 import ./game
 import ./rules/grid
 import ./rules/harvest { Crop, Harvest }
-import ./rules/tree { blossoms_per_tree, frost_point }
+import ./rules/tree { blossoms_per_tree }
 import ./rules/units { celsius }
 import ./scene/color { Color, along, byte, hex }
 import ./scene/relief
@@ -13,7 +13,9 @@ import ./words
 const marker_radius = 0.92
 
 const never_froze = hex(0xffabc9)
-const by_coldest = [(-4.5, hex(0x7f7bff)), (-3.0, hex(0x62b4ff)), (-2.0, hex(0xd5efff))]
+
+// The stops are in degrees above the frost point.
+const by_margin = [(-2.5, hex(0x7f7bff)), (-1.0, hex(0x62b4ff)), (0.0, hex(0xd5efff))]
 
 pub view Maps(harvest: Harvest, edit chosen: Int) {
   <div class="maps">
@@ -83,15 +85,15 @@ view Peaches(crop: Crop) {
 }
 
 view Coldest(crop: Crop) {
-  tint = tint_for(crop.coldest)
+  tint = tint_for(crop.coldest - game.night.weather.frost_point)
 
   <circle r={marker_radius} fill="rgb({byte(tint.red)} {byte(tint.green)} {byte(tint.blue)})"/>
   <text class="temperature" y="0.24">{words.tenths(crop.coldest)}</text>
   <text class="time" y="1.6">{words.hour_and_minute(crop.coldest_tick)}</text>
 }
 
-fn tint_for(coldest: Int) -> Color {
-  if coldest < frost_point { along(by_coldest, celsius(coldest)) } else { never_froze }
+fn tint_for(margin: Int) -> Color {
+  if margin < 0 { along(by_margin, celsius(margin)) } else { never_froze }
 }
 
-expect tint_for(frost_point) == never_froze and tint_for(frost_point - 1) != never_froze
+expect tint_for(0) == never_froze and tint_for(-1) != never_froze

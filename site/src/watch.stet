@@ -4,7 +4,7 @@ import ./forecast { Forecast }
 import ./game
 import ./rules/advice { Advice, advise }
 import ./rules/grid
-import ./rules/tree { blossoms_per_tree, frost_point }
+import ./rules/tree { blossoms_per_tree }
 import ./rules/units { from_celsius }
 import ./stars { Stars }
 import ./words
@@ -17,7 +17,7 @@ pub view Watch() {
     <p id="clock">{words.clock(game.night.tick())}</p>
   </header>
   <Gauges/>
-  <Forecast orchard={game.night.orchard} tick={game.night.tick()}/>
+  <Forecast weather={game.night.weather} tick={game.night.tick()}/>
   <Legend/>
   <p id="advice" role="status" class.urgent={@advice is :frost(_)} class.warm={@advice is :warming}>
     {say(@advice)}
@@ -30,6 +30,7 @@ view Gauges() {
   live blossoms = game.night.blossoms()
   live warm_layer = game.night.warm_layer()
   live freezing = game.night.freezing_count()
+  live frost_point = game.night.weather.frost_point
 
   <dl class="gauges">
     <div class="blossoms">
@@ -45,8 +46,8 @@ view Gauges() {
       <dt>"Warm layer"</dt>
       <dd id="warm-layer">{words.degrees(@warm_layer)}</dd>
       <Bar
-        part={@warm_layer - frost_point}
-        whole={from_celsius(game.night.orchard.warm_layer) - frost_point}
+        part={@warm_layer - @frost_point}
+        whole={from_celsius(game.night.weather.warm_layer) - @frost_point}
       />
     </div>
     <div class="freezing">

@@ -19,3 +19,5 @@ pub fn tenths(temperature: Int) -> Text {
 }
 
 pub fn degrees(temperature: Int) -> Text { "{tenths(temperature)}°" }
+
+pub fn whole_degrees(temperature: Int) -> Text { degrees(temperature).replace(".0", "") }

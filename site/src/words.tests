@@ -7,3 +7,7 @@ test "a temperature is rounded down to a tenth of a degree" {
   expect [6_000_000, 99_999, -1, -2_000_000, -2_000_001].map(it => degrees(it))
     == ["6.0°", "0.0°", "−0.1°", "−2.0°", "−2.1°"]
 }
+
+test "a whole number of degrees needs no tenths" {
+  expect [-3, 0, 1].map(it => whole_degrees(it * degree)) == ["−3°", "0°", "1°"]
+}

@@ -2,7 +2,7 @@
 import ./fan { Bearing, angle_between, half_width }
 import ./grid
 import ./night { Night }
-import ./tree { Tree, frost_point }
+import ./tree { Tree }
 import ./units { degree }
 
 pub type Direction = north | northeast | east | southeast | south | southwest | west | northwest
@@ -17,31 +17,35 @@ pub type Advice =
   | spent
   | all_lost
 
-// A tree that's colder than this will soon be freezing.
-const danger_point = frost_point + degree / 2
+// A tree that's less than this far above the frost point will soon be freezing.
+const danger_margin = degree / 2
 
-// A tree that's warmer than this has no use for more warmth.
-const comfort_point = frost_point + 3 * degree / 2
+// A tree that's more than this far above it has no use for more warmth.
+const comfort_margin = 3 * degree / 2
 
 // The fan does little once the layer is no more than this much warmer than the trees.
 const useful_warmth = degree * 8 / 10
 
 const bearings: List<Bearing> = grid.plots.map(plot => plot.cell.bearing())
 
-spec fn is_dying(tree: Tree) -> Bool { tree.blossoms() > 0 and tree.temperature() < frost_point }
+spec fn is_dying(tree: Tree, night: Night) -> Bool {
+  tree.blossoms() > 0 and tree.temperature() < night.weather.frost_point
+}
 
 pub fn advise(night: Night) -> Advice {
   // A player who isn't holding is warned of frost just when blossoms are dying.
   claim (result is :frost(_))
-    == (not night.fan.is_held and any tree in night.trees { is_dying(tree) })
+    == (not night.fan.is_held and any tree in night.trees { is_dying(tree, night) })
 
   // Nobody is told that all's well, in the orchard or in the draft, while blossoms are dying there.
   claim if result == :wait {
-    every tree in night.trees { not is_dying(tree) }
+    every tree in night.trees { not is_dying(tree, night) }
   }
 
   claim if result == :not_needed {
-    every i, tree in night.trees { not is_dying(tree) or night.fan.draft(bearings[i]) == 0 }
+    every i, tree in night.trees {
+      not is_dying(tree, night) or night.fan.draft(bearings[i]) == 0
+    }
   }
 
   claim (result == :all_lost) == every tree in night.trees { tree.blossoms() == 0 }
@@ -51,12 +55,12 @@ pub fn advise(night: Night) -> Advice {
   if night.fan.is_held { return judge_hold(night, living) }
   (tree, direction) = (night.trees[coldest], direction_of(bearings[coldest]))
   if tree.is_freezing() { return :frost(direction) }
-  if tree.temperature() < danger_point { :frost_near(direction) } else { :wait }
+  if tree.margin() < danger_margin { :frost_near(direction) } else { :wait }
 }
 
 fn judge_hold(night: Night, living: [Int]) -> Advice {
   ahead = living.filter(i => angle_between(night.fan.heading, bearings[i]) < half_width * 2 / 3)
-  if ahead.all(i => night.trees[i].temperature() > comfort_point) {
+  if ahead.all(i => night.trees[i].margin() > comfort_margin) {
     is_frost_aside =
       living.any(i => night.trees[i].is_freezing() and night.fan.draft(bearings[i]) > 0)
     return if is_frost_aside { :off_target } else { :not_needed }

@@ -1,4 +1,6 @@
 import ./orchard { Orchard, orchards }
+import ./units { from_celsius, night_ticks }
+import ./weather { Weather }
 
 fn run(edit night: Night, ticks: Int, is_held: Bool) -> Advice {
   for _ in 0..ticks { night.advance(is_held) }
@@ -36,6 +38,22 @@ test "holding at dusk is a waste" {
 }
 
 test "there's nothing to advise once every blossom is dead" {
-  var night = Night(Orchard { ..orchards[0], forecast: List.filled(9, -20.0) })
+  weather = Weather { ..orchards[0].weather, forecast: List.filled(9, -20.0) }
+  var night = Night(Orchard { ..orchards[0], weather })
   expect run(edit night, 100, false) == :all_lost
+}
+
+test "the advice is the same in weather that's a degree colder or milder, frost point and all" {
+  (usual, shift) = (orchards[0].weather, each(-1.0, 1.0))
+  weather = Weather {
+    frost_point: usual.frost_point + from_celsius(shift),
+    warm_layer: usual.warm_layer + shift,
+    forecast: usual.forecast.map(it => it + shift),
+  }
+
+  var night = Night(orchards[0]), shifted = Night(Orchard { ..orchards[0], weather })
+  for tick in 0..night_ticks {
+    is_held = tick % 200 >= 150
+    expect run(edit shifted, 1, is_held) == run(edit night, 1, is_held)
+  }
 }

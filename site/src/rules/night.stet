@@ -5,6 +5,7 @@ import ./grid
 import ./orchard { Orchard }
 import ./tree { Tree }
 import ./units { degree, from_celsius, night_ticks }
+import ./weather { Weather }
 
 // The air among the trees starts this much warmer than the first hour's forecast.
 const dusk_mildness = 3 * degree / 2
@@ -18,6 +19,7 @@ const bearings: List<Bearing> = grid.cells.map(cell => cell.bearing())
 // far, whether the fan was held.
 pub type Night {
   pub readonly orchard: Orchard,
+  pub readonly weather: Weather,
   pub readonly columns: List<Column>,
   pub readonly trees: List<Tree>,
   pub readonly fan: Fan = Fan {},
@@ -30,8 +32,9 @@ pub type Night {
     tree.readings.size == @holds.size + 1
       and tree.temperature() == @columns[grid.plots[i].cell.index()].low
   }
+  claim every tree in @trees { tree.frost_point == @weather.frost_point }
   // No air is ever warmer than the warmest that there was at dusk.
-  claim air.is_at_most(@columns, max(low_at_dusk(@orchard), from_celsius(@orchard.warm_layer)))
+  claim air.is_at_most(@columns, max(low_at_dusk(@weather), from_celsius(@weather.warm_layer)))
   // Whatever is done to a night, its warm layer is never refilled, and lost blossoms never return.
   claim every method {
     air.heat_overhead(@columns) <= air.heat_overhead(old @columns)
@@ -42,19 +45,21 @@ pub type Night {
 
 pub fn Night.new(orchard: Orchard) -> Night {
   claim identical(result.orchard, orchard) and result.holds.is_empty() and result.fan == Fan {}
+  claim identical(result.weather, orchard.weather)
   claim every i, column in result.columns {
     column.ground == orchard.millimeters_at(grid.cells[i])
-      and column.high == from_celsius(orchard.warm_layer)
+      and column.high == from_celsius(result.weather.warm_layer)
   }
 
-  (low, high) = (low_at_dusk(orchard), from_celsius(orchard.warm_layer))
+  weather = orchard.weather
+  (low, high) = (low_at_dusk(weather), from_celsius(weather.warm_layer))
   var columns = grid.cells.map(cell => Column { ground: orchard.millimeters_at(cell), low, high })
   for _ in 0..settling_ticks { air.drain(edit columns, grid.links) }
-  trees = grid.plots.map(plot => Tree(columns[plot.cell.index()].low))
-  Night { orchard, columns, trees }
+  trees = grid.plots.map(plot => Tree(columns[plot.cell.index()].low, weather.frost_point))
+  Night { orchard, weather, columns, trees }
 }
 
-fn low_at_dusk(orchard: Orchard) -> Int { orchard.forecast_at(0) + dusk_mildness }
+fn low_at_dusk(weather: Weather) -> Int { weather.forecast_at(0) + dusk_mildness }
 
 pub fn Night.tick(self) -> Int { @holds.size }
 
@@ -82,7 +87,7 @@ pub fn Night.advance(edit self, is_held: Bool) {
   claim if old @is_over() { identical(self, old self) } else { @fan == old @fan.next(is_held) }
 
   // Exactly one tick passes, in which each tree takes one reading, from its own cell.
-  claim identical(@orchard, old @orchard)
+  claim identical(@orchard, old @orchard) and identical(@weather, old @weather)
   claim if not old @is_over() {
     @holds == old @holds + [is_held] and every i, before in old @trees {
       @trees[i].readings == before.readings + [@columns[grid.plots[i].cell.index()].low]
@@ -100,7 +105,7 @@ pub fn Night.advance(edit self, is_held: Bool) {
 
   if @is_over() { return }
   @fan = @fan.next(is_held)
-  air.cool(edit @columns, @orchard.forecast_at(@tick()))
+  air.cool(edit @columns, @weather.forecast_at(@tick()))
   air.drain(edit @columns, grid.links)
   air.spread(edit @columns, grid.links)
   blow(edit @columns, @fan)
@@ -112,7 +117,7 @@ pub fn Night.advance(edit self, is_held: Bool) {
 // it apart from the code that they judge.
 fn in_still_air(night: Night) -> List<Column> {
   var columns = copy night.columns
-  air.cool(edit columns, night.orchard.forecast_at(night.tick()))
+  air.cool(edit columns, night.weather.forecast_at(night.tick()))
   air.drain(edit columns, grid.links)
   air.spread(edit columns, grid.links)
   columns
@@ -143,6 +148,7 @@ fn expose(edit trees: [Tree], temperatures: [Int]) {
   require temperatures.size == trees.size
   claim every i, before in old trees {
     trees[i].readings == before.readings + [temperatures[i]]
+      and trees[i].frost_point == before.frost_point
       and trees[i].blossoms() <= before.blossoms()
   }
 

@@ -67,7 +67,7 @@ test "no air is ever warmer than the layer was at dusk" (spells: List<(u8, Bool)
 
 test "every night opens with the warm layer warmer than all the air below it" {
   orchard = orchards[each(0..5)]
-  expect low_at_dusk(orchard) == 1_500_000
+  expect low_at_dusk(orchard.weather) == 1_500_000
   expect Night(orchard).columns.all(it => it.low <= it.high)
 }
 

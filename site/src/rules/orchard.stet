@@ -1,6 +1,7 @@
-// The five nights that can be played: each one's land, weather and goals.
+// The five orchards: each one's land, weather and goals.
 import ./grid { Cell }
-import ./units { from_celsius, ticks_per_hour }
+import ./units { degree }
+import ./weather { Weather }
 
 // A smooth dip in the land. Its place and its radii are in cells, and its depth is in meters. One
 // with a negative depth is a knoll.
@@ -12,10 +13,8 @@ pub data Orchard {
   // How many meters the ground falls in each cell, going east and going south.
   fall: (F64, F64),
   dips: List<Dip>,
-  // The temperature that open ground is cooling toward at each hour, from 10 pm to 6 am.
-  forecast: List<F64>,
-  // The temperature of the warm layer at dusk.
-  warm_layer: F64,
+  // The weather of its single night.
+  weather: Weather,
   // How many peaches earn one, two and three stars.
   goals: List<Int>,
 }
@@ -35,15 +34,13 @@ pub fn Orchard.millimeters_at(self, cell: Cell) -> Int {
   (@height(F64(cell.x), F64(cell.y)) * 1000.0).round().to_int_clamped()
 }
 
-// The forecast runs in a straight line from each hour to the next.
-pub fn Orchard.forecast_at(self, tick: Int) -> Int {
-  hour = min(tick / ticks_per_hour, @forecast.size - 2)
-  (from, to) = (from_celsius(@forecast[hour]), from_celsius(@forecast[hour + 1]))
-  from + (to - from) * (tick - hour * ticks_per_hour) / ticks_per_hour
-}
-
 fn dip(x: F64, y: F64, radii: (F64, F64), depth: F64) -> Dip {
   Dip { x, y, radius_x: radii.0, radius_y: radii.1, depth }
+}
+
+// Open peach blossoms begin to die below −2 °C.
+fn in_bloom(warm_layer: F64, forecast: List<F64>) -> Weather {
+  Weather { frost_point: -2 * degree, warm_layer, forecast }
 }
 
 pub const orchards: List<Orchard> = [
@@ -52,8 +49,7 @@ pub const orchards: List<Orchard> = [
     story: "One deep hollow, and a night that gets slowly colder.",
     fall: (0.04, 0.05),
     dips: [dip(4.5, 4.0, (5.5, 4.8), 3.2), dip(-6.0, -5.0, (5.0, 5.0), -0.8)],
-    forecast: [0.0, -1.2, -1.5, -1.7, -1.9, -2.1, -2.3, -2.5, -2.5],
-    warm_layer: 6.0,
+    weather: in_bloom(6.0, [0.0, -1.2, -1.5, -1.7, -1.9, -2.1, -2.3, -2.5, -2.5]),
     goals: [1900, 2025, 2250],
   },
   Orchard {
@@ -65,8 +61,7 @@ pub const orchards: List<Orchard> = [
       dip(6.5, -1.0, (3.8, 4.5), 3.2),
       dip(0.0, -6.0, (3.5, 5.0), -0.8),
     ],
-    forecast: [0.0, -1.2, -1.5, -1.7, -1.9, -2.1, -2.3, -2.6, -2.6],
-    warm_layer: 6.0,
+    weather: in_bloom(6.0, [0.0, -1.2, -1.5, -1.7, -1.9, -2.1, -2.3, -2.6, -2.6]),
     goals: [1600, 1850, 2050],
   },
   Orchard {
@@ -79,8 +74,7 @@ pub const orchards: List<Orchard> = [
       dip(-7.0, 2.0, (3.2, 4.5), 2.0),
       dip(2.0, -5.0, (6.0, 4.0), -0.8),
     ],
-    forecast: [0.0, -1.6, -2.9, -0.8, -0.2, -0.7, -2.7, -3.0, -1.4],
-    warm_layer: 6.0,
+    weather: in_bloom(6.0, [0.0, -1.6, -2.9, -0.8, -0.2, -0.7, -2.7, -3.0, -1.4]),
     goals: [1300, 1650, 1975],
   },
   Orchard {
@@ -92,8 +86,7 @@ pub const orchards: List<Orchard> = [
       dip(6.0, -3.0, (4.0, 4.0), 2.6),
       dip(-5.0, -4.0, (4.0, 4.0), -0.8),
     ],
-    forecast: [0.0, -1.2, -1.4, -1.4, -1.4, -1.6, -1.8, -2.1, -2.8],
-    warm_layer: 3.5,
+    weather: in_bloom(3.5, [0.0, -1.2, -1.4, -1.4, -1.4, -1.6, -1.8, -2.1, -2.8]),
     goals: [2000, 2150, 2250],
   },
   Orchard {
@@ -106,8 +99,7 @@ pub const orchards: List<Orchard> = [
       dip(-1.0, 7.0, (4.5, 3.4), 2.6),
       dip(1.0, -6.0, (4.0, 4.0), -0.8),
     ],
-    forecast: [0.0, -1.5, -1.8, -1.9, -2.0, -2.1, -2.3, -2.6, -3.3],
-    warm_layer: 7.0,
+    weather: in_bloom(7.0, [0.0, -1.5, -1.8, -1.9, -2.0, -2.1, -2.3, -2.6, -3.3]),
     goals: [1350, 1650, 1875],
   },
 ]

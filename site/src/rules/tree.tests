@@ -1,5 +1,5 @@
-fn after(minutes: Int, temperature: Int) -> Tree {
-  var tree = Tree(3 * degree)
+fn after(minutes: Int, temperature: Int, frost_point: Int = -2 * degree) -> Tree {
+  var tree = Tree(3 * degree, frost_point)
   for _ in 0..minutes * ticks_per_minute { tree.endure(temperature) }
   tree
 }
@@ -14,6 +14,12 @@ test "the loss grows with both the cold and the time" {
   expect after(15, -5 * degree).blossoms() == 25
 }
 
+test "the cold is measured against the night's own frost point" {
+  trees = [-3, -2, -1].map(point => after(15, -3 * degree, frost_point: point * degree))
+  expect trees.map(tree => tree.blossoms()) == [40, 35, 30]
+  expect trees.map(tree => tree.is_freezing()) == [false, true, true]
+}
+
 test "a tree can't lose more blossoms than it has" {
   expect after(480, -9 * degree).blossoms() == 0
 }
@@ -25,7 +31,7 @@ test "warmth doesn't bring blossoms back" {
 }
 
 test "the coldest moment is the first of a tie" {
-  var tree = Tree(0)
+  var tree = Tree(0, -2 * degree)
   for reading in [-1, -4, 2, -4, -3] { tree.endure(reading * degree) }
   expect tree.coldest_tick == 2 and tree.coldest() == -4 * degree
   expect tree.temperature() == -3 * degree and tree.is_freezing()

@@ -11,20 +11,21 @@ import ./probe { Probe }
 const columns = 240
 const rows = 160
 
-const by_temperature = [
-  (-4.0, hex(0xffffff, alpha: 0.92)),
-  (-2.8, hex(0xcfe6ff, alpha: 0.76)),
-  (-2.04, hex(0xaed4ff, alpha: 0.62)),
-  (-1.96, hex(0x6fa0f0, alpha: 0.38)),
-  (-1.4, hex(0x5f8ce6, alpha: 0.22)),
-  (0.6, hex(0x6f96e8, alpha: 0.13)),
-  (1.3, hex(0x6f96e8, alpha: 0.0)),
-  (1.7, hex(0xffa04d, alpha: 0.0)),
-  (3.5, hex(0xffa04d, alpha: 0.3)),
+// The stops are in degrees above the frost point.
+const by_margin = [
+  (-2.0, hex(0xffffff, alpha: 0.92)),
+  (-0.8, hex(0xcfe6ff, alpha: 0.76)),
+  (-0.04, hex(0xaed4ff, alpha: 0.62)),
+  (0.04, hex(0x6fa0f0, alpha: 0.38)),
+  (0.6, hex(0x5f8ce6, alpha: 0.22)),
+  (2.6, hex(0x6f96e8, alpha: 0.13)),
+  (3.3, hex(0x6f96e8, alpha: 0.0)),
+  (3.7, hex(0xffa04d, alpha: 0.0)),
+  (5.5, hex(0xffa04d, alpha: 0.3)),
 ]
 
-// The scale is worked out ahead, at every fiftieth of a degree from −4.
-const shades: List<Color> = List.filled_by(400, i => along(by_temperature, F64(i) / 50.0 - 4.0))
+// The scale is worked out ahead, at every fiftieth of a degree from its first stop.
+const shades: List<Color> = List.filled_by(400, i => along(by_margin, F64(i) / 50.0 - 2.0))
 
 pub type Mist { probes: List<Probe>, grain: List<F64>, picture: Raster }
 
@@ -34,9 +35,11 @@ pub fn Mist.new(orchard: Orchard) -> Mist {
   Mist { probes, grain, picture: Raster(columns, rows) }
 }
 
-pub fn Mist.update(self, temperatures: [F64]) {
+pub fn Mist.update(self, temperatures: [F64], frost_point: F64) {
+  first_stop = frost_point - 2.0
   @picture.paint(pixel => {
-    shade = ((@probes[pixel].read(temperatures) + 4.0) * 50.0).to_int_clamped(0, shades.size - 1)
+    shade =
+      ((@probes[pixel].read(temperatures) - first_stop) * 50.0).to_int_clamped(0, shades.size - 1)
     shades[shade].faded(@grain[pixel])
   })
 }

@@ -4,7 +4,7 @@ import ../rules/fan { Fan }
 import ../rules/grid
 import ../rules/night { Night }
 import ../rules/orchard { Orchard }
-import ../rules/units { night_ticks }
+import ../rules/units { celsius, night_ticks }
 import ./blanket { Blanket }
 import ./brush { Pen, Raster }
 import ./camera { Camera, Point }
@@ -55,7 +55,7 @@ pub fn Scene.new(orchard: Orchard) -> Scene {
 pub fn Scene.animate(edit self, night: Night, fan: Fan, seconds: F64, is_calm: Bool) {
   fields = Fields.of(night.columns)
   if fields != @fields {
-    @mist.update(fields.low)
+    @mist.update(fields.low, celsius(night.weather.frost_point))
     @blanket.update(fields.high)
     @fields = fields
   }

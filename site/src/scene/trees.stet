@@ -22,7 +22,7 @@ pub type Look {
 
 // Blossoms pale as the frost nears, and are ice blue while it's killing them.
 pub fn Look.of(tree: Tree, seed: Int, camera: Camera, daylight: F64, ripeness: F64) -> Look {
-  chill = if tree.is_freezing() { 1.0 } else { 0.4 * ease(celsius(tree.temperature()), -0.8, -2.0) }
+  chill = if tree.is_freezing() { 1.0 } else { 0.4 * ease(celsius(tree.margin()), 1.2, 0.0) }
   Look {
     seed,
     alive: tree.blossoms(),
