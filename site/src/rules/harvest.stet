@@ -1,5 +1,6 @@
 // What a night leaves at sunrise.
 import ./night { Night }
+import ./weather { Growth }
 
 // One tree's peaches, and its coldest moment.
 pub data Crop { peaches: Int, coldest: Int, coldest_tick: Int }
@@ -8,9 +9,10 @@ pub data Crop { peaches: Int, coldest: Int, coldest_tick: Int }
 pub type Harvest { pub readonly crops: List<Crop>, pub readonly peaches: Int }
   claim @peaches == @crops.sum(crop => crop.peaches)
 
-// There's nothing to pick until the night is over.
+// There's nothing to pick until the night is over, or in a spring, until the third one is.
 pub fn pick(night: Night) -> Harvest? {
-  claim (result is not none) == night.is_over()
+  claim (result is not none)
+    == (night.is_over() and night.growth != Growth.pink_bud and night.growth != Growth.full_bloom)
 
   // Each blossom that survived is one peach.
   claim if result is some(harvest) {
@@ -31,7 +33,7 @@ pub fn pick(night: Night) -> Harvest? {
     }
   }
 
-  if not night.is_over() { return none }
+  if not (night.is_over() and night.is_last()) { return none }
   crops = night.trees.map(tree => Crop {
     peaches: tree.blossoms(),
     coldest: tree.coldest(),

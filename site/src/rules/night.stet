@@ -5,7 +5,7 @@ import ./grid
 import ./orchard { Orchard }
 import ./tree { Tree }
 import ./units { degree, from_celsius, night_ticks }
-import ./weather { Weather }
+import ./weather { Growth, Weather }
 
 // The air among the trees starts this much warmer than the first hour's forecast.
 const dusk_mildness = 3 * degree / 2
@@ -15,10 +15,12 @@ const settling_ticks = 90
 
 const bearings: List<Bearing> = grid.cells.map(cell => cell.bearing())
 
-// `columns` goes with `grid.cells` and `trees` with `grid.plots`. `holds` says, for each tick so
-// far, whether the fan was held.
+// `growth` says which night of a spring this is, and is none for a single night. `columns` goes
+// with `grid.cells` and `trees` with `grid.plots`. `holds` says, for each tick so far, whether the
+// fan was held.
 pub type Night {
   pub readonly orchard: Orchard,
+  pub readonly growth: Growth?,
   pub readonly weather: Weather,
   pub readonly columns: List<Column>,
   pub readonly trees: List<Tree>,
@@ -43,20 +45,28 @@ pub type Night {
     every i, before in old @trees { @trees[i].blossoms() <= before.blossoms() }
   }
 
-pub fn Night.new(orchard: Orchard) -> Night {
+const unharmed: List<Int> = List.filled(grid.plots.size, 0)
+
+// `doses` has the harm that each tree brings from the spring's earlier nights.
+pub fn Night.new(orchard: Orchard, growth: Growth? = none, doses: [Int] = unharmed) -> Night {
+  require doses.size == grid.plots.size and every dose in doses { dose >= 0 }
+  claim result.growth == growth and every i, tree in result.trees { tree.carried == doses[i] }
   claim identical(result.orchard, orchard) and result.holds.is_empty() and result.fan == Fan {}
-  claim identical(result.weather, orchard.weather)
+  claim identical(result.weather, growth?.weather() else orchard.weather)
   claim every i, column in result.columns {
     column.ground == orchard.millimeters_at(grid.cells[i])
       and column.high == from_celsius(result.weather.warm_layer)
   }
 
-  weather = orchard.weather
+  weather = growth?.weather() else orchard.weather
   (low, high) = (low_at_dusk(weather), from_celsius(weather.warm_layer))
   var columns = grid.cells.map(cell => Column { ground: orchard.millimeters_at(cell), low, high })
   for _ in 0..settling_ticks { air.drain(edit columns, grid.links) }
-  trees = grid.plots.map(plot => Tree(columns[plot.cell.index()].low, weather.frost_point))
-  Night { orchard, weather, columns, trees }
+  trees = List.filled_by(
+    grid.plots.size,
+    i => Tree(columns[grid.plots[i].cell.index()].low, weather.frost_point, carried: doses[i]),
+  )
+  Night { orchard, growth, weather, columns, trees }
 }
 
 fn low_at_dusk(weather: Weather) -> Int { weather.forecast_at(0) + dusk_mildness }
@@ -69,7 +79,14 @@ pub fn Night.is_over(self) -> Bool {
   @tick() >= night_ticks
 }
 
+// Whether it ends in a harvest.
+pub fn Night.is_last(self) -> Bool { @growth is none or @growth == Growth.petal_fall }
+
 pub fn Night.blossoms(self) -> Int { @trees.sum(tree => tree.blossoms()) }
+
+pub fn Night.blossoms_lost(self) -> Int {
+  @trees.sum(tree => tree.blossoms_at_dusk() - tree.blossoms())
+}
 
 pub fn Night.freezing_count(self) -> Int {
   @trees.count(tree => tree.is_freezing() and tree.blossoms() > 0)
@@ -88,6 +105,8 @@ pub fn Night.advance(edit self, is_held: Bool) {
 
   // Exactly one tick passes, in which each tree takes one reading, from its own cell.
   claim identical(@orchard, old @orchard) and identical(@weather, old @weather)
+  claim @growth == old @growth
+  claim every i, before in old @trees { @trees[i].carried == before.carried }
   claim if not old @is_over() {
     @holds == old @holds + [is_held] and every i, before in old @trees {
       @trees[i].readings == before.readings + [@columns[grid.plots[i].cell.index()].low]
@@ -149,6 +168,7 @@ fn expose(edit trees: [Tree], temperatures: [Int]) {
   claim every i, before in old trees {
     trees[i].readings == before.readings + [temperatures[i]]
       and trees[i].frost_point == before.frost_point
+      and trees[i].carried == before.carried
       and trees[i].blossoms() <= before.blossoms()
   }
 

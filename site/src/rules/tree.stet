@@ -8,20 +8,25 @@ pub const blossoms_per_tree = 40
 const fatal_dose = 3 * ticks_per_minute * degree
 
 // `readings` has the temperature among the branches at each tick so far, beginning at dusk.
-// `dose` adds up how far below the frost point they were.
+// `dose` adds up how far below the frost point they were, on top of what was `carried` over from
+// the spring's earlier nights.
 pub type Tree {
   pub readonly frost_point: Int,
   pub readonly readings: List<Int>,
-  dose: Int,
+  pub readonly carried: Int,
+  pub readonly dose: Int,
   pub readonly coldest_tick: Int,
 }
-  claim @dose == @readings.sum(reading => bite(reading, @frost_point)) and @dose >= 0
+  claim @dose == @carried + @readings.sum(reading => bite(reading, @frost_point))
+  claim 0 <= @carried <= @dose
   // The coldest moment is the first tick that had the lowest reading.
   claim 0 <= @coldest_tick < @readings.size
   claim every reading in @readings { @readings[@coldest_tick] <= reading }
   claim every tick in 0..@coldest_tick { @readings[@coldest_tick] < @readings[tick] }
   // Its past is never rewritten, and lost blossoms never return, whatever is done to it.
-  claim every method { @frost_point == old @frost_point }
+  claim every method {
+    @frost_point == old @frost_point and @carried == old @carried
+  }
   claim every method {
     @readings.starts_with(old @readings) and @blossoms() <= old @blossoms()
   }
@@ -32,13 +37,16 @@ fn bite(temperature: Int, frost_point: Int) -> Int {
   max(frost_point - temperature, 0)
 }
 
-pub fn Tree.new(temperature: Int, frost_point: Int) -> Tree {
-  claim result.readings == [temperature] and result.frost_point == frost_point
+pub fn Tree.new(temperature: Int, frost_point: Int, carried: Int = 0) -> Tree {
+  require carried >= 0
+  claim result.readings == [temperature]
+  claim result.frost_point == frost_point and result.carried == carried
 
   Tree {
     frost_point,
     readings: [temperature],
-    dose: bite(temperature, frost_point),
+    carried,
+    dose: carried + bite(temperature, frost_point),
     coldest_tick: 0,
   }
 }
@@ -55,12 +63,17 @@ pub fn Tree.is_freezing(self) -> Bool { @temperature() < @frost_point }
 pub fn Tree.blossoms(self) -> Int {
   claim 0 <= result <= blossoms_per_tree
   claim result == max(
-    blossoms_per_tree - @readings.sum(reading => bite(reading, @frost_point)) / fatal_dose,
+    blossoms_per_tree
+      - (@carried + @readings.sum(reading => bite(reading, @frost_point))) / fatal_dose,
     0,
   )
 
-  max(blossoms_per_tree - @dose / fatal_dose, 0)
+  blossoms_after(@dose)
 }
+
+pub fn Tree.blossoms_at_dusk(self) -> Int { blossoms_after(@carried) }
+
+pub fn blossoms_after(dose: Int) -> Int { max(blossoms_per_tree - dose / fatal_dose, 0) }
 
 // The tree spends one tick in air of this temperature.
 pub fn Tree.endure(edit self, temperature: Int) {
@@ -75,11 +88,12 @@ pub fn Tree.endure(edit self, temperature: Int) {
   @dose += bite(temperature, @frost_point)
 }
 
-// A tree that was never warmer than another, and was out for at least as long, never has more
-// blossoms left.
+// A tree that began the night no better off than another, was never warmer, and was out for at
+// least as long, never has more blossoms left, or less harm to carry on.
 pub proof fn colder_or_longer_is_never_better(harsh: Tree, mild: Tree) {
-  require harsh.frost_point == mild.frost_point
+  require harsh.frost_point == mild.frost_point and harsh.carried >= mild.carried
   require mild.readings.size <= harsh.readings.size
   require every tick in 0..mild.readings.size { harsh.readings[tick] <= mild.readings[tick] }
+  claim harsh.dose >= mild.dose
   claim harsh.blossoms() <= mild.blossoms()
 }
