@@ -2,15 +2,21 @@
 import ./advice { advise }
 import ./fan { Fan, angle_between }
 import ./grid
-import ./orchard { Orchard, orchards }
+import ./orchard { Mode, Orchard, orchards }
+import ./spring { Spring }
 import ./units { degree }
 
 const ticks_per_second = 20
 
-fn play(orchard: Orchard, holds: fn(Night) -> Bool) -> Harvest {
-  var night = Night(orchard)
-  while not night.is_over() { night.advance(holds(night)) }
-  pick(night) else panic("the night is over")
+// In a spring, the player does the same on every night.
+fn play(orchard: Orchard, mode: Mode, holds: fn(Night) -> Bool) -> Harvest {
+  var spring = Spring()
+  loop {
+    var night = if mode == :one_night { Night(orchard) } else { spring.dusk(orchard) }
+    while not night.is_over() { night.advance(holds(night)) }
+    if pick(night) is some(harvest) { return harvest }
+    spring.finish(night)
+  }
 }
 
 const bearings: List<Int> = grid.plots.map(plot => plot.cell.bearing())
@@ -37,11 +43,14 @@ fn wants_to_hold(night: Night, worry: Int) -> Bool {
     and glances.all(heading => 100 * here >= 45 * need(night, heading, worry))
 }
 
-// Each of its holds lasts at least half a second.
-fn aim(orchard: Orchard, worry: Int = -16 * degree / 10) -> Int {
+// Each of its holds lasts at least half a second. `worry` is for a frost point of −2°, and moves
+// along with it.
+fn aim(orchard: Orchard, mode: Mode, worry: Int = -16 * degree / 10) -> Int {
   var held_for = 0
-  play(orchard, night => {
-    is_held = 0 < held_for < ticks_per_second / 2 or wants_to_hold(night, worry)
+  play(orchard, mode, night => {
+    if night.tick() == 0 { held_for = 0 }
+    tonight = worry + night.weather.frost_point + 2 * degree
+    is_held = 0 < held_for < ticks_per_second / 2 or wants_to_hold(night, tonight)
     held_for = if is_held { held_for + 1 } else { 0 }
     is_held
   }).peaches
@@ -50,24 +59,25 @@ fn aim(orchard: Orchard, worry: Int = -16 * degree / 10) -> Int {
 // How many ticks the button is down, and then up.
 const rhythms = [(5, 10), (10, 10), (20, 20), (40, 20)]
 
-fn tap(orchard: Orchard, from_second: Int, rhythm: (Int, Int)) -> Int {
+fn tap(orchard: Orchard, mode: Mode, from_second: Int, rhythm: (Int, Int)) -> Int {
   (first, (down, up)) = (from_second * ticks_per_second, rhythm)
   play(
     orchard,
+    mode,
     night => night.tick() >= first and (night.tick() - first) % (down + up) < down,
   ).peaches
 }
 
-fn lean(orchard: Orchard, from_second: Int, heading: Int) -> Int {
+fn lean(orchard: Orchard, mode: Mode, from_second: Int, heading: Int) -> Int {
   first = from_second * ticks_per_second
-  play(orchard, night => night.tick() >= first and night.fan.heading == heading).peaches
+  play(orchard, mode, night => night.tick() >= first and night.fan.heading == heading).peaches
 }
 
 // The beginner holds once the fan is within `slack` degrees of the way that the advice names, and
 // lets go 0.4 seconds after it says to.
-fn follow_advice(orchard: Orchard, slack: Int) -> Int {
+fn follow_advice(orchard: Orchard, mode: Mode, slack: Int) -> Int {
   var release: Int? = none
-  play(orchard, night => {
+  play(orchard, mode, night => {
     advice = advise(night)
     if not night.fan.is_held {
       release = none
@@ -80,56 +90,62 @@ fn follow_advice(orchard: Orchard, slack: Int) -> Int {
 }
 
 test "the aimer earns three stars, whether it worries a little early or a little late" {
-  (orchard, tenths) = (orchards[each(0..5)], each(-14, -16, -18))
-  expect stars(orchard.goals, aim(orchard, worry: tenths * degree / 10)) == 3
+  (orchard, mode, tenths) = (orchards[each(0..5)], Mode.all[each(0..2)], each(-14, -16, -18))
+  expect stars(orchard.goals_for(mode), aim(orchard, mode, worry: tenths * degree / 10)) == 3
 }
 
 test "the aimer earns none if it starts at dusk, on trees that are still warm" {
-  orchard = orchards[each(0..5)]
-  expect stars(orchard.goals, aim(orchard, worry: 4 * degree)) == 0
+  (orchard, mode) = (orchards[each(0..5)], Mode.all[each(0..2)])
+  expect stars(orchard.goals_for(mode), aim(orchard, mode, worry: 4 * degree)) == 0
 }
 
 test "each tapper earns two stars at most, and 75 peaches fewer than the aimer" {
   set_time_limit(3m)
-  orchard = orchards[each(0..5)]
-  aimed = aim(orchard)
+  (orchard, mode) = (orchards[each(0..5)], Mode.all[each(0..2)])
+  aimed = aim(orchard, mode)
   for second in [0, 25, 40] {
     for rhythm in rhythms {
-      tapped = tap(orchard, second, rhythm)
-      expect stars(orchard.goals, tapped) <= 2 and tapped <= aimed - 75
+      tapped = tap(orchard, mode, second, rhythm)
+      expect stars(orchard.goals_for(mode), tapped) <= 2 and tapped <= aimed - 75
     }
   }
 }
 
 test "each leaner earns one star at most, and 75 peaches fewer than the aimer" {
   set_time_limit(3m)
-  orchard = orchards[each(0..5)]
-  aimed = aim(orchard)
+  (orchard, mode) = (orchards[each(0..5)], Mode.all[each(0..2)])
+  aimed = aim(orchard, mode)
   for second in [0, 25] {
     for heading in 0..360 by 45 {
-      leaned = lean(orchard, second, heading)
-      expect stars(orchard.goals, leaned) <= 1 and leaned <= aimed - 75
+      leaned = lean(orchard, mode, second, heading)
+      expect stars(orchard.goals_for(mode), leaned) <= 1 and leaned <= aimed - 75
     }
   }
 }
 
 test "leaving the fan to turn earns none" {
-  orchard = orchards[each(0..5)]
-  expect stars(orchard.goals, play(orchard, _ => false).peaches) == 0
+  (orchard, mode) = (orchards[each(0..5)], Mode.all[each(0..2)])
+  expect stars(orchard.goals_for(mode), play(orchard, mode, _ => false).peaches) == 0
 }
 
 // A compass point takes in 22 degrees to each side, and a player may hold as soon as the fan's
 // there.
 test "doing as the advice says, but letting go late, earns a star, and two at Home Hollow" {
-  (orchard, slack) = (orchards[each(0..5)], each(0, 22))
+  (orchard, mode, slack) = (orchards[each(0..5)], Mode.all[each(0..2)], each(0, 22))
   least = if orchard.name == "Home Hollow" { 2 } else { 1 }
-  expect stars(orchard.goals, follow_advice(orchard, slack)) >= least
+  expect stars(orchard.goals_for(mode), follow_advice(orchard, mode, slack)) >= least
+}
+
+test "single nights give the harvests that they did before there were springs" {
+  expect orchards.map(it => play(it, :one_night, _ => false).peaches)
+    == [1614, 1307, 1191, 1727, 1111]
+  expect orchards.map(it => aim(it, :one_night)) == [2295, 2136, 2030, 2291, 1937]
 }
 
 test "there's no harvest before sunrise" { expect pick(Night(orchards[0])) is none }
 
 test "the coldest tree is at the bottom of the hollow" {
-  harvest = play(orchards[0], _ => false)
+  harvest = play(orchards[0], :one_night, _ => false)
   lowest = grid.plots.min_by(plot => orchards[0].millimeters_at(plot.cell))
   expect grid.plots[harvest.coldest_tree()] == lowest
 }

@@ -7,6 +7,11 @@ import ./weather { Weather }
 // with a negative depth is a knoll.
 pub data Dip { x: F64, y: F64, radius_x: F64, radius_y: F64, depth: F64 }
 
+pub table Mode | title: Str {
+  one_night    | "One night"
+  whole_spring | "Whole spring"
+}
+
 pub data Orchard {
   key name: Text,
   story: Text,
@@ -15,8 +20,13 @@ pub data Orchard {
   dips: List<Dip>,
   // The weather of its single night.
   weather: Weather,
-  // How many peaches earn one, two and three stars.
+  // How many peaches earn one, two and three stars, from that night and from a whole spring.
   goals: List<Int>,
+  spring_goals: List<Int>,
+}
+
+pub fn Orchard.goals_for(self, mode: Mode) -> List<Int> {
+  if mode == :one_night { @goals } else { @spring_goals }
 }
 
 // In meters, at a place that's given in cells from the fan.
@@ -51,6 +61,7 @@ pub const orchards: List<Orchard> = [
     dips: [dip(4.5, 4.0, (5.5, 4.8), 3.2), dip(-6.0, -5.0, (5.0, 5.0), -0.8)],
     weather: in_bloom(6.0, [0.0, -1.2, -1.5, -1.7, -1.9, -2.1, -2.3, -2.5, -2.5]),
     goals: [1900, 2025, 2250],
+    spring_goals: [1750, 1950, 2125],
   },
   Orchard {
     name: "Twin Bowls",
@@ -63,6 +74,7 @@ pub const orchards: List<Orchard> = [
     ],
     weather: in_bloom(6.0, [0.0, -1.2, -1.5, -1.7, -1.9, -2.1, -2.3, -2.6, -2.6]),
     goals: [1600, 1850, 2050],
+    spring_goals: [1450, 1700, 1925],
   },
   Orchard {
     name: "Dry Creek",
@@ -76,6 +88,7 @@ pub const orchards: List<Orchard> = [
     ],
     weather: in_bloom(6.0, [0.0, -1.6, -2.9, -0.8, -0.2, -0.7, -2.7, -3.0, -1.4]),
     goals: [1300, 1650, 1975],
+    spring_goals: [1500, 1725, 1950],
   },
   Orchard {
     name: "Thin Blanket",
@@ -88,6 +101,7 @@ pub const orchards: List<Orchard> = [
     ],
     weather: in_bloom(3.5, [0.0, -1.2, -1.4, -1.4, -1.4, -1.6, -1.8, -2.1, -2.8]),
     goals: [2000, 2150, 2250],
+    spring_goals: [1550, 1775, 1975],
   },
   Orchard {
     name: "Black Frost",
@@ -101,5 +115,6 @@ pub const orchards: List<Orchard> = [
     ],
     weather: in_bloom(7.0, [0.0, -1.5, -1.8, -1.9, -2.0, -2.1, -2.3, -2.6, -3.3]),
     goals: [1350, 1650, 1875],
+    spring_goals: [1350, 1575, 1825],
   },
 ]

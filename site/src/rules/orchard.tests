@@ -1,4 +1,5 @@
 import ./units { night_hours, night_ticks }
+import ./weather { Growth }
 
 test "the forecast runs straight from hour to hour, right up to sunrise" {
   creek = orchards[2].weather
@@ -7,9 +8,12 @@ test "the forecast runs straight from hour to hour, right up to sunrise" {
 }
 
 test "every night has a forecast for each hour, and three goals that rise" {
+  expect Growth.all.all(growth => growth.weather().forecast.size == night_hours + 1)
   for orchard in orchards {
     expect orchard.weather.forecast.size == night_hours + 1
-    expect orchard.goals.size == 3 and orchard.goals == orchard.goals.sorted()
+    for goals in [orchard.goals, orchard.spring_goals] {
+      expect goals.size == 3 and goals == goals.sorted()
+    }
   }
 }
 
