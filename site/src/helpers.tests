@@ -1,6 +1,7 @@
 import test_tabs { BrowserTab, TestColor, css, open_tab }
 import ./rules/night { Night }
 import ./rules/orchard { Orchard }
+import ./rules/spring { Spring }
 import ./scene/camera { Camera, Point }
 
 // The canvas's size on phones held either way, at dusk and at night, and on larger screens.
@@ -60,6 +61,22 @@ pub fn replay(orchard: Orchard, spells: [(Int, Bool)]) -> Night {
   }
 
   night
+}
+
+// The first press is at 13.5 s, and then it's 1 s down and 3 s up.
+pub fn in_rhythm(tick: Int) -> Bool { tick >= 270 and (tick - 270) % 80 < 20 }
+
+// Runs the rules alone for a spring's next night, in that rhythm or never holding.
+pub fn next_sunrise(spring: Spring, orchard: Orchard, is_in_rhythm: Bool = false) -> Night {
+  var night = spring.dusk(orchard)
+  while not night.is_over() { night.advance(is_in_rhythm and in_rhythm(night.tick())) }
+  night
+}
+
+pub fn spring_after(nights: Int, orchard: Orchard, is_in_rhythm: Bool = false) -> Spring {
+  var spring = Spring()
+  for _ in 0..nights { spring.finish(next_sunrise(spring, orchard, is_in_rhythm: is_in_rhythm)) }
+  spring
 }
 
 pub fn is_peach(color: TestColor) -> Bool { color.r > 200 and color.r > color.g > color.b + 30 }

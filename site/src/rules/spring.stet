@@ -1,4 +1,5 @@
 // A spring: three nights on one orchard's land, with the trees carried from each to the next.
+import json { Json }
 import ./grid
 import ./night { Night }
 import ./orchard { Orchard }
@@ -25,6 +26,8 @@ pub type Spring {
     every dose in @doses { dose == 0 }
   }
   claim every method { is_no_earlier(self, old self) }
+
+pub Spring is Json
 
 // Short of a new attempt, no finished night is undone, and no harm is healed.
 pub spec fn is_no_earlier(now: Spring, before: Spring) -> Bool {
@@ -65,16 +68,20 @@ pub fn Spring.dusk(self, orchard: Orchard) -> Night {
   Night(orchard, growth: @growth(), doses: @doses)
 }
 
-// Moves on past the night, or after the last one, to a new spring.
-pub fn Spring.finish(edit self, night: Night) {
-  require night.is_over() and @leads_to(night)
-  claim if night.growth == Growth.petal_fall {
-    @attempt == old @attempt + 1 and @holds.is_empty()
+// A sunrise saves the night's holds and each tree's harm. The third ends the spring instead.
+pub spec fn Spring.follows(self, before: Spring, night: Night) -> Bool {
+  if night.growth == Growth.petal_fall {
+    @attempt == before.attempt + 1 and @holds.is_empty()
   } else {
-    @attempt == old @attempt
-      and @holds == old @holds + [night.holds]
+    @attempt == before.attempt
+      and @holds == before.holds + [night.holds]
       and every i, tree in night.trees { @doses[i] == tree.dose }
   }
+}
+
+pub fn Spring.finish(edit self, night: Night) {
+  require night.is_over() and @leads_to(night)
+  claim @follows(old self, night)
 
   if night.is_last() { return @start_over() }
   doses = night.trees.map(tree => tree.dose)
@@ -90,8 +97,8 @@ pub fn Spring.start_over(edit self) {
 }
 
 // Each tree begins a night exactly as the last sunrise left it, so lost blossoms never return.
-pub proof fn trees_carry_over(sunrise: Night, saved: Spring, next: Night) {
-  require every i, tree in sunrise.trees { saved.doses[i] == tree.dose }
+pub proof fn trees_carry_over(at_dusk: Spring, sunrise: Night, saved: Spring, next: Night) {
+  require saved.follows(at_dusk, sunrise) and sunrise.growth != Growth.petal_fall
   require saved.leads_to(next)
   claim every i, before in sunrise.trees {
     next.trees[i].carried == before.dose

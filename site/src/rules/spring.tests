@@ -1,3 +1,4 @@
+import ../helpers { in_rhythm }
 import ./advice { advise }
 import ./fan { Fan }
 import ./harvest { pick }
@@ -15,9 +16,6 @@ fn play(orchard: Orchard, holds: fn(Int) -> Bool) -> List<Night> {
 
   played
 }
-
-// The first press is at 13.5 s, and then it's 1 s down and 3 s up.
-fn in_rhythm(tick: Int) -> Bool { tick >= 270 and (tick - 270) % 80 < 20 }
 
 fn blossoms_of(played: [Night], name: Str) -> List<Int> {
   place = grid.plots.find_where(plot => plot.name == name) else panic("there's no such tree")
