@@ -46,7 +46,13 @@ h1 { font-size: 2rem; font-weight: 500; line-height: 1.05 }
 .lead strong { color: var(--ink) }
 .story { font-style: italic; min-height: 3em }
 
-.nights { display: grid; gap: 0.35rem }
+.tonight { font-style: normal }
+.tonight strong { display: block; color: var(--blossom) }
+
+.choices, .nights { display: grid; gap: 0.35rem }
+.segmented { display: flex; width: auto; background: #ffffff12 }
+.segmented button { flex: auto; height: auto; min-height: 1.9rem; color: var(--dim) }
+.segmented button[aria-pressed="true"] { background: #ffb06640; color: var(--ink) }
 
 .nights button {
   justify-content: space-between;
@@ -56,6 +62,8 @@ h1 { font-size: 2rem; font-weight: 500; line-height: 1.05 }
   color: var(--ink);
 }
 
+.nights button > div { display: grid; text-align: left; line-height: 1.1 }
+.reached { color: var(--blossom); font-size: 0.7rem; font-style: normal }
 .nights button:hover { background: #ffffff12 }
 .nights button[aria-pressed="true"] { border-color: var(--warm); background: #ffb0661f }
 
@@ -88,6 +96,7 @@ h1 { font-size: 2rem; font-weight: 500; line-height: 1.05 }
 
 .panel header { display: flex; align-items: baseline; justify-content: space-between; gap: 0.5rem }
 .place { font-size: 1.5rem }
+.place small { color: var(--blossom); font-size: 0.65em; white-space: nowrap }
 #clock { font-size: 1.35rem; font-variant-numeric: tabular-nums; white-space: nowrap }
 
 .gauges { display: grid; gap: 1.1rem; margin: 0 }
@@ -119,8 +128,9 @@ dialog.pause button { height: 2.6rem }
 .place:focus { outline: none }
 .score { display: grid; gap: 0.4rem }
 .score .stars { font-size: 1.8rem }
-#peaches { color: var(--warm); font: 1.3rem var(--font-heading) }
-#peaches strong { font-size: 3.4rem; font-weight: 500; line-height: 1 }
+#peaches, #blossoms-left { color: var(--warm); font: 1.3rem var(--font-heading) }
+#blossoms-left { color: var(--blossom) }
+:is(#peaches, #blossoms-left) strong { font-size: 3.4rem; font-weight: 500; line-height: 1 }
 .verdict { display: grid; gap: 0.3rem; color: var(--dim) }
 .buttons > button:not(.primary), .pause > button:not(.primary) { border: 1px solid var(--line); background: #ffffff12 }
 
@@ -260,7 +270,7 @@ dialog.pause button { height: 2.6rem }
   #advice { min-height: 3.5em; padding-block: 0.3em; font-size: 0.9rem }
   #forecast .plot { height: 3.2rem }
   .score { display: flex; flex-wrap: wrap; align-items: center; justify-content: space-between }
-  #peaches strong { font-size: 2.3rem }
+  :is(#peaches, #blossoms-left) strong { font-size: 2.3rem }
   .verdict { gap: 0 }
 }
 
@@ -277,6 +287,11 @@ dialog.pause button { height: 2.6rem }
   .at-dusk .panel { max-height: max(56dvh, 100dvh - 280px) }
   .nights { grid-template-columns: 1fr 1fr }
   .nights button { height: 2.4rem; padding-inline: 0.55rem; gap: 0.2rem }
+
+  /* Five orchards in two columns leave one place free, and the panel has no other room. */
+  .choices > * { grid-area: 1 / 1 }
+  .modes { place-self: end; width: calc(50% - 0.175rem) }
+  .modes button { padding-inline: 0; font-size: 0.78rem }
   .report { padding-inline: 0.6rem }
   .at-dusk .chart { display: none }
 }
@@ -296,7 +311,7 @@ dialog.pause button { height: 2.6rem }
   #tree-story { flex: 1 }
   .key { flex-basis: 100% }
   .map { width: min(100%, 26rem) }
-  .best small { display: none }
+  .best { flex-direction: column-reverse; align-items: end; gap: 0; line-height: 1.2 }
 }
 
 /* The table's own column widths add up to more than a phone has, so these go by what's in them. */

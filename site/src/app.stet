@@ -16,8 +16,8 @@ view Page() {
     on.keyup={controls.release_key(event)}
   >
     <section class="panel">
-      if game.harvest is some(harvest) {
-        <Sunrise harvest={harvest}/>
+      if game.night.is_over() {
+        <Sunrise/>
       } else if game.phase == :dusk {
         <Dusk/>
       } else {

@@ -93,7 +93,7 @@ pub view PauseMenu() {
     <p>"The frost will wait for you."</p>
     <button class="primary" autofocus on.click={game.resume()}>"Resume"</button>
     <button on.click={game.start()}>"Start this night over"</button>
-    <button on.click={game.choose(game.night.orchard)}>"Choose a night"</button>
+    <button on.click={game.go_to_dusk()}>"Choose a night"</button>
     <shortcuts.Sheet commands={commands}/>
   </dialog.Dialog>
 }

@@ -2,13 +2,15 @@
 import ./forecast { Forecast }
 import ./game
 import ./records
-import ./rules/orchard { Orchard, orchards }
+import ./rules/orchard { Mode, Orchard, orchards }
 import ./sound
+import ./springs
 import ./stars { Goals, Stars }
+import ./words
 
 // The focus moves on, so that Space starts the night that was just chosen.
-fn choose(orchard: Orchard) {
-  game.choose(orchard)
+fn choose(orchard: Orchard, mode: Mode) {
+  game.choose(orchard, mode)
   Window.focus("start")
 }
 
@@ -20,22 +22,49 @@ pub view Dusk() {
     " to stop the fan and blow warm air down on the blossoms. "
     "The warm layer is thin, and it has to last until dawn."
   </p>
-  <div class="nights" role="group" aria-label="Nights">
-    for orchard in orchards {
-      <button aria-pressed={orchard == game.night.orchard} on.click={choose(orchard)}>
-        <span>{orchard.name}</span>
-        <span class="best">
-          if records.best(orchard.name) is some(best) { <small>{best.with_commas()}</small> }
-          <Stars goals={orchard.goals} peaches={records.best(orchard.name) else 0}/>
-        </span>
-      </button>
-    }
+  <div class="choices">
+    <div class="nights" role="group" aria-label="Orchards">
+      for orchard in orchards { <OrchardButton orchard={orchard}/> }
+    </div>
+    <div class="modes segmented" role="group" aria-label="What to play">
+      for mode in Mode.all {
+        <button aria-pressed={mode == game.mode} on.click={choose(game.night.orchard, mode)}>
+          {mode.title}
+        </button>
+      }
+    </div>
   </div>
-  <p class="story">{game.night.orchard.story}</p>
+  if game.night.growth is some(growth) {
+    <p class="story tonight">
+      <strong>{words.night_title(growth)}</strong>
+      " Frost point {words.whole_degrees(game.night.weather.frost_point)}. "
+      "{game.night.blossoms().with_noun("blossom", "blossoms")} left."
+    </p>
+  } else {
+    <p class="story">{game.night.orchard.story}</p>
+  }
   <Forecast weather={game.night.weather} tick={0}/>
   <div class="buttons">
-    <Goals goals={game.night.orchard.goals}/>
+    <Goals goals={game.goals}/>
     <button id="start" class="primary" autofocus on.click={game.start()}>"Start the night"</button>
     <sound.Switch/>
   </div>
+}
+
+view OrchardButton(orchard: Orchard) {
+  live best = records.best(orchard.name, game.mode)
+  live spring = springs.of(orchard.name)
+
+  <button aria-pressed={orchard == game.night.orchard} on.click={choose(orchard, game.mode)}>
+    <div>
+      <span>{orchard.name}</span>
+      if @spring.is_under_way() {
+        <em class="reached">"Spring: {words.night_number(@spring.growth())}"</em>
+      }
+    </div>
+    <span class="best">
+      if @best is some(best) { <small>{best.with_commas()}</small> }
+      <Stars goals={orchard.goals_for(game.mode)} peaches={@best else 0}/>
+    </span>
+  </button>
 }

@@ -1,8 +1,11 @@
 // The state of the game, and the clock that drives it.
+import storage
 import ./records
 import ./rules/harvest { Harvest, pick }
 import ./rules/night { Night }
-import ./rules/orchard { Orchard, orchards }
+import ./rules/orchard { Mode, Orchard, orchards }
+import ./rules/spring { Spring }
+import ./springs
 
 // A night takes 72 seconds to play.
 const tick_milliseconds = 50.0
@@ -17,28 +20,77 @@ pub type Grip = key(Text) | pointer(Int)
 pub var phase = Phase.dusk
 pub var night = Night(orchards[0])
 
-// The same night with nobody touching the fan, to compare with at sunrise.
+// The same night with nobody touching the fan, tonight or earlier in the spring, to compare with at
+// sunrise.
 pub var left_alone = Night(orchards[0])
+
+// The spring as it was saved at this night's dusk. It's none for a single night.
+pub var spring: Spring? = none
+
+// This turns false at sunrise if the saved spring is no longer that one.
+pub var does_count = true
+
+// The orchard whose spring this tab is showing, if any, for a reload to come back to.
+live open_spring = storage.slot("open-spring", "", area: :session, shows_notice: false)
 
 var grips = Set<Grip>()
 
-// This runs from 0 at sunrise to 1 when the peaches are ripe.
+// This runs from 0 at sunrise to 1 in full day, when any peaches are ripe.
 pub var ripeness = 0.0
 pub var is_new_best = false
 
-pub live harvest: Harvest? = pick(@night)
+pub live mode: Mode = if @spring is none { :one_night } else { :whole_spring }
+pub live goals = @night.orchard.goals_for(@mode)
+pub live harvest: Harvest? = if @does_count { pick(@night) } else { none }
 pub live is_held = not @grips.is_empty()
 
-pub fn choose(orchard: Orchard) {
-  @night = Night(orchard)
-  @left_alone = @night
+pub fn choose(orchard: Orchard, mode: Mode) {
+  if mode == :one_night {
+    @spring = none
+    @night = Night(orchard)
+    @left_alone = @night
+  } else {
+    springs.read_again()
+    saved = springs.of(orchard.name)
+    (_, idle) = saved.replay(orchard, is_left_alone: true)
+    @spring = saved
+    @night = saved.dusk(orchard)
+    @left_alone = idle.dusk(orchard)
+  }
+
+  @open_spring.set(if mode == :one_night { "" } else { @night.orchard.name })
+  @does_count = true
   @ripeness = 0.0
   enter(:dusk)
 }
 
+// In a spring, that's the dusk of whichever night is saved.
+pub fn go_to_dusk() { choose(@night.orchard, @mode) }
+
+fn is_spring_stale() -> Bool {
+  @spring is some(spring) and spring != springs.of(@night.orchard.name)
+}
+
 pub fn start() {
-  if @night.tick() > 0 { choose(@night.orchard) }
+  // A night that's already known not to count isn't worth playing.
+  springs.read_again()
+  if is_spring_stale() { return go_to_dusk() }
+  if @night.tick() > 0 { go_to_dusk() }
   enter(:night)
+}
+
+task come_back_to_the_spring {
+  if orchards.first_where(it => it.name == @open_spring.value) is some(orchard) {
+    choose(orchard, :whole_spring)
+  }
+}
+
+// The saved spring changes when it's started over, when another tab plays it, and when what a crash
+// took comes back.
+task follow_the_saved_spring {
+  run while @phase == :dusk and is_spring_stale()
+
+  go_to_dusk()
 }
 
 pub fn pause() {
@@ -78,8 +130,9 @@ task pass_the_night {
     }
   }
 
+  if @spring is some(at_dusk) { @does_count = springs.finish(at_dusk, @night) }
   if @harvest is some(harvest) {
-    @is_new_best = records.add(@night.orchard.name, harvest.peaches)
+    @is_new_best = records.add(@night.orchard.name, @mode, harvest.peaches)
   }
 
   enter(:ripening)

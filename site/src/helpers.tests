@@ -1,4 +1,5 @@
-import test_tabs { BrowserTab, TestColor, css, open_tab }
+import json
+import test_tabs { BrowserTab, TestColor, css, open_tab, wait }
 import ./rules/night { Night }
 import ./rules/orchard { Orchard }
 import ./rules/spring { Spring }
@@ -51,6 +52,48 @@ pub fn start_night(name: Str = "Home Hollow", is_calm: Bool = false) -> BrowserT
   tab
 }
 
+pub fn choose_spring(tab: BrowserTab, name: Str) {
+  tab.click("Whole spring")
+  tab.click(css(".nights span", text: name))
+}
+
+// Opens a calm page at the dusk that the orchard's spring has reached. It's on a phone, whose small
+// canvas is the quickest to paint.
+pub fn open_spring(name: Str = "Home Hollow") -> BrowserTab {
+  tab = open_tab("/")
+  tab.resize(360, 740)
+  tab.set_reduced_motion(true)
+  tab.set_frame_rate(4)
+  choose_spring(tab, name)
+  tab
+}
+
+// The page hears of this as it would of another tab's sunrise.
+pub fn save_spring(tab: BrowserTab, name: Str, spring: Spring, is_heard: Bool = true) {
+  text = json.object().put("by_orchard", Map.of([spring], it => (Text(name), it))).finish()
+  tab.store(:unsent, "springs", text, is_heard: is_heard)
+}
+
+// Plays from dusk until full day, never holding, or in the rhythm of `in_rhythm`.
+pub fn play_night(tab: BrowserTab, is_in_rhythm: Bool = false) {
+  tab.click("Start the night")
+  wait(13500ms)
+  for _ in 0..15 {
+    if is_in_rhythm { tab.key_down("space") }
+    wait(1s)
+    if is_in_rhythm { tab.key_up("space") }
+    wait(3s)
+  }
+
+  wait(4s)
+}
+
+pub const at_pink_bud = "Pink Bud, night 1 of 3 Frost point −3°. 2,400 blossoms left."
+
+pub fn at_full_bloom(blossoms: Str) -> Text {
+  "Full Bloom, night 2 of 3 Frost point −2°. {blossoms} blossoms left."
+}
+
 pub fn text_of(tab: BrowserTab, selector: Str) -> Text { tab.texts(css(selector)).join("|") }
 
 // Runs the rules alone, for spells of so many seconds with the fan held or not.
@@ -75,7 +118,10 @@ pub fn next_sunrise(spring: Spring, orchard: Orchard, is_in_rhythm: Bool = false
 
 pub fn spring_after(nights: Int, orchard: Orchard, is_in_rhythm: Bool = false) -> Spring {
   var spring = Spring()
-  for _ in 0..nights { spring.finish(next_sunrise(spring, orchard, is_in_rhythm: is_in_rhythm)) }
+  for _ in 0..nights {
+    spring.finish(next_sunrise(spring, orchard, is_in_rhythm: is_in_rhythm))
+  }
+
   spring
 }
 

@@ -10,7 +10,7 @@ type Springs { by_orchard: Map<Text, Spring> = Map() }
     every name: Text { is_no_earlier(@of(name), old @of(name)) }
   }
 
-Springs is Json
+Springs is Json { is_saved = true }
 
 // This is the area that outlasts a crash.
 live saved = storage.slot("springs", Springs {}, from_text: read_springs, area: :unsent)

@@ -1,4 +1,8 @@
-import ./helpers { next_sunrise, spring_after }
+import test_tabs { css, open_tab, wait }
+import ./helpers {
+  at_full_bloom, at_pink_bud, choose_spring, next_sunrise, open_spring, play_night, save_spring,
+  spring_after, text_of,
+}
 import ./rules/orchard { orchards }
 
 test "of two nights from the same dusk only the first counts, and it counts once" {
@@ -52,4 +56,122 @@ test "a spring that can't be read is dropped, and the others are read back exact
   }
 
   expect ["", "[]", "\{}", with_home].all(text => read_springs(text) is none)
+}
+
+test "a spring waits while a single night is played, and its best is kept apart" with test_tabs {
+  set_time_limit(12m)
+  tab = open_spring()
+  tab.store(:local, "records", `{"best":{"Home Hollow":2132}}`)
+  play_night(tab)
+  tab.click("Next night")
+  tab.click("One night")
+  play_night(tab)
+  expect text_of(tab, "#peaches") == "1,614 peaches"
+  tab.click("Next night")
+  expect text_of(tab, ".nights button:first-child .reached") == "Spring: night 2"
+  choose_spring(tab, "Home Hollow")
+  expect text_of(tab, ".tonight") == at_full_bloom("1,870") and tab.count(css(".nights small")) == 0
+
+  play_night(tab)
+  tab.click("Next night")
+  expect text_of(tab, ".reached") == "Spring: night 3" and tab.count(css(".nights small")) == 0
+  play_night(tab)
+  tab.click("Another spring")
+  expect text_of(tab, ".nights small, .reached, .tonight") == "1,520|{at_pink_bud}"
+
+  // This is what a crash does to the main copy of the bests.
+  tab.store(:local, "records", `{"best":{"Home Hollow":2132}}`, is_heard: false)
+  tab.reload()
+  expect text_of(tab, ".nights small, .reached, .tonight") == "1,520|{at_pink_bud}"
+  tab.click("One night")
+  expect text_of(tab, ".nights small") == "2,132"
+}
+
+test "restarting or leaving an unfinished night drops only that night" with test_tabs {
+  set_time_limit(3m)
+  tab = open_spring()
+  save_spring(tab, "Home Hollow", spring_after(1, orchards[0]))
+  tab.click("Start the night")
+  wait(3s)
+  tab.click("Pause")
+  tab.click("Start this night over")
+  expect text_of(tab, "h1, #clock, #blossoms") == "Home Hollow Full Bloom|10:00 pm|1,870"
+  tab.click("Pause")
+  tab.click("Choose a night")
+  tab.click(css(".nights span", text: "Dry Creek"))
+  expect text_of(tab, ".tonight") == at_pink_bud
+  tab.click(css(".nights span", text: "Home Hollow"))
+  expect text_of(tab, ".tonight") == at_full_bloom("1,870")
+}
+
+test "of two tabs that play the same night, the second to finish doesn't count" with test_tabs {
+  set_time_limit(8m)
+  (first, second) = (open_spring("Twin Bowls"), open_spring("Twin Bowls"))
+  first.click("Start the night")
+  wait(1s)
+  play_night(second, is_in_rhythm: true)
+  expect text_of(first, "#blossoms-left") == "1,635 blossoms left"
+  expect second.texts(css(".panel p")) == [
+    "This night didn't count. Another tab moved this spring on, or started it over.",
+    "It's now at Full Bloom, night 2 of 3, with 1,635 blossoms.",
+  ]
+  expect second.count(css(".report")) == 0
+  second.click("Go to Full Bloom")
+  expect text_of(second, ".tonight") == at_full_bloom("1,635")
+  for tab in [first, second] {
+    tab.reload()
+    expect text_of(tab, ".tonight") == at_full_bloom("1,635")
+  }
+}
+
+test "a third night records no best if the spring was started over, even unheard" with test_tabs {
+  set_time_limit(4m)
+  tab = open_spring()
+  save_spring(tab, "Home Hollow", spring_after(2, orchards[0]))
+  tab.click("Start the night")
+  save_spring(tab, "Home Hollow", Spring(attempt: 1), is_heard: false)
+  wait(78s)
+  expect tab.has_text(css(".panel"), "didn't count") and tab.count(css("#peaches, .report")) == 0
+  tab.click("Go to Pink Bud")
+  expect text_of(tab, ".nights small, .tonight") == at_pink_bud
+}
+
+test "a tab that missed a sunrise shows the saved dusk, and doesn't start a stale night"
+    with test_tabs {
+  tab = open_spring()
+  save_spring(tab, "Home Hollow", spring_after(1, orchards[0]), is_heard: false)
+  expect text_of(tab, ".tonight") == at_pink_bud
+  tab.click("Start the night")
+  expect text_of(tab, ".tonight") == at_full_bloom("1,870")
+}
+
+test "a saved spring that can't be read costs no best" with test_tabs {
+  tab = open_spring()
+  tab.store(:local, "records", `{"best":{"Home Hollow":2132,"Home Hollow, whole spring":1520}}`)
+  tab.store(:unsent, "springs", each(`{"by_orc`, `{"by_orchard":{"Home Hollow":{"holds":[[]]}}}`))
+  tab.reload()
+  expect text_of(tab, ".nights small, .reached, .tonight") == "1,520|{at_pink_bud}"
+  tab.click("One night")
+  expect text_of(tab, ".nights small") == "2,132"
+}
+
+test "a spring goes on in a browser that can't save it" with test_tabs {
+  set_time_limit(6m)
+  tab = open_spring()
+  tab.set_storage_full(true)
+  play_night(tab)
+  tab.click("Next night")
+  expect text_of(tab, ".tonight") == at_full_bloom("1,870")
+  play_night(tab)
+  expect text_of(tab, "#blossoms-left") == "1,796 blossoms left"
+}
+
+test "a reload comes back to a spring only if the tab was showing one" with test_tabs {
+  tab = open_tab("/")
+  choose_spring(tab, "Dry Creek")
+  tab.reload()
+  expect text_of(tab, ".choices [aria-pressed=true]") == "Dry Creek|Whole spring"
+  tab.click("One night")
+  tab.reload()
+  expect text_of(tab, ".choices [aria-pressed=true]") == "Home Hollow|One night"
 }

@@ -31,7 +31,13 @@ fn paint(canvas: HTMLCanvasElement, edit scene: Scene) {
   if width < 1.0 or height < 1.0 { return }
   density = min(window.device_pixel_ratio, 2.0)
   pen = layer.prepare(canvas, width, height, density) else return
-  scene.draw(pen, Camera(width, height, density: density), game.night, game.ripeness)
+  scene.draw(
+    pen,
+    Camera(width, height, density: density),
+    game.night,
+    game.ripeness,
+    game.harvest is not none,
+  )
 }
 
 pub view Stage() {

@@ -3,33 +3,89 @@ import ./game
 import ./records
 import ./rules/harvest { Harvest }
 import ./rules/orchard { Orchard, orchards }
+import ./rules/weather { Growth }
+import ./springs
 import ./stars { Stars }
+import ./words
 
 // The player may still be pressing where the fan's button was, so the focus goes to the heading,
-// and the buttons wait until the fruit is ripe.
-pub view Sunrise(harvest: Harvest) {
-  orchard = game.night.orchard
+// and the buttons wait until it's full day.
+pub view Sunrise() {
+  <h1 class="place" tabindex="-1" autofocus>"Sunrise at {game.night.orchard.name}"</h1>
+  if not game.does_count {
+    <Uncounted/>
+  } else if game.harvest is some(harvest) {
+    <Peaches harvest={harvest}/>
+  } else if game.night.growth is some(growth) {
+    <Blossoms growth={growth}/>
+  }
+}
 
-  <h1 class="place" tabindex="-1" autofocus>"Sunrise at {orchard.name}"</h1>
+view Peaches(harvest: Harvest) {
+  orchard = game.night.orchard
+  best_title = if game.mode == :one_night { "best" } else { "best spring" }
+
   <div class="score">
     <p id="peaches">
       <strong>{harvest.peaches.with_commas()}</strong>
       if harvest.peaches == 1 { " peach" } else { " peaches" }
     </p>
-    <Stars goals={orchard.goals} peaches={harvest.peaches}/>
+    <Stars goals={game.goals} peaches={harvest.peaches}/>
   </div>
   <div class="verdict">
     <p>{compare(harvest.peaches, game.left_alone.blossoms())}</p>
-    if orchard.goals.first_where(goal => goal > harvest.peaches) is some(goal) {
+    if game.goals.first_where(goal => goal > harvest.peaches) is some(goal) {
       <p>"{(goal - harvest.peaches).with_commas()} more would earn the next star."</p>
     }
     if game.is_new_best {
-      <p>"That's your best here yet."</p>
-    } else if records.best(orchard.name) is some(best) and best > harvest.peaches {
-      <p>"Your best here is {best.with_commas()}."</p>
+      <p>"That's your {best_title} here yet."</p>
+    } else if records.best(orchard.name, game.mode) is some(best) and best > harvest.peaches {
+      <p>"Your {best_title} here is {best.with_commas()}."</p>
     }
   </div>
-  if game.phase == :morning { <Choices orchard={orchard}/> }
+  if game.mode == :whole_spring {
+    <Onward label="Another spring"/>
+  } else if game.phase == :morning {
+    <Choices orchard={orchard}/>
+  }
+}
+
+view Blossoms(growth: Growth) {
+  (left, lost) = (game.night.blossoms(), game.night.blossoms_lost())
+
+  <p id="blossoms-left">
+    <strong>{left.with_commas()}</strong>
+    if left == 1 { " blossom left" } else { " blossoms left" }
+  </p>
+  <div class="verdict">
+    <p>{compare(left, game.left_alone.blossoms())}</p>
+    <p>
+      "{lost.with_commas()} {if lost == 1 { "was" } else { "were" }} lost in {words.night_title(growth)}."
+    </p>
+  </div>
+  <Onward label="Next night"/>
+}
+
+view Uncounted() {
+  live saved = springs.of(game.night.orchard.name)
+
+  <p role="alert">
+    "This night didn't count. Another tab moved this spring on, or started it over."
+  </p>
+  <p class="verdict">
+    "It's now at {words.night_title(@saved.growth())}, "
+    "with {@saved.blossoms().with_noun("blossom", "blossoms")}."
+  </p>
+  <Onward label="Go to {@saved.growth().title}"/>
+}
+
+// The only way on from a spring's sunrise is to the dusk that's saved.
+view Onward(label: Str) {
+  if game.phase == :morning {
+    <div class="buttons">
+      <button class="primary" on.click={game.go_to_dusk()}>{label}</button>
+    </div>
+  }
 }
 
 view Choices(orchard: Orchard) {
@@ -37,7 +93,7 @@ view Choices(orchard: Orchard) {
 
   <div class="buttons">
     <button on.click={game.start()}>"Try again"</button>
-    <button class="primary" on.click={game.choose(next else orchards[0])}>
+    <button class="primary" on.click={game.choose(next else orchards[0], :one_night)}>
       if next is none { "Choose a night" } else { "Next night" }
     </button>
   </div>
@@ -47,11 +103,11 @@ fn place_of(orchard: Orchard) -> Int {
   orchards.find(orchard) else panic("every orchard is in the list")
 }
 
-fn compare(peaches: Int, alone: Int) -> Text {
-  gap = (peaches - alone).abs().with_commas()
-  if peaches == alone {
+fn compare(saved: Int, alone: Int) -> Text {
+  gap = (saved - alone).abs().with_commas()
+  if saved == alone {
     return "That's just what the fan would have saved by itself."
   }
 
-  "That's {gap} {if peaches > alone { "more" } else { "fewer" }} than the fan would have saved by itself."
+  "That's {gap} {if saved > alone { "more" } else { "fewer" }} than the fan would have saved by itself."
 }

@@ -13,7 +13,10 @@ pub view Watch() {
   live advice = advise(game.night)
 
   <header>
-    <h1 class="place">{game.night.orchard.name}</h1>
+    <h1 class="place">
+      {game.night.orchard.name}
+      if game.night.growth is some(growth) { " " <small>{growth.title}</small> }
+    </h1>
     <p id="clock">{words.clock(game.night.tick())}</p>
   </header>
   <Gauges/>
@@ -34,13 +37,9 @@ view Gauges() {
 
   <dl class="gauges">
     <div class="blossoms">
-      <dt>"Blossoms " <Stars goals={game.night.orchard.goals} peaches={@blossoms}/></dt>
+      <dt>"Blossoms " <Stars goals={game.goals} peaches={@blossoms}/></dt>
       <dd id="blossoms">{@blossoms.with_commas()}</dd>
-      <Bar
-        part={@blossoms}
-        whole={grid.plots.size * blossoms_per_tree}
-        goals={game.night.orchard.goals}
-      />
+      <Bar part={@blossoms} whole={grid.plots.size * blossoms_per_tree} goals={game.goals}/>
     </div>
     <div class="warmth">
       <dt>"Warm layer"</dt>

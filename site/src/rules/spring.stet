@@ -27,7 +27,7 @@ pub type Spring {
   }
   claim every method { is_no_earlier(self, old self) }
 
-pub Spring is Json
+pub Spring is Json { is_saved = true }
 
 // Short of a new attempt, no finished night is undone, and no harm is healed.
 pub spec fn is_no_earlier(now: Spring, before: Spring) -> Bool {

@@ -22,6 +22,9 @@ pub fn Petals.new() -> Petals { Petals {} }
 pub fn Petals.fall(edit self, night: Night, seconds: F64) {
   for edit petal in @falling { petal.progress += seconds / fall_seconds }
   @falling.retain(petal => petal.progress < 1.0)
+
+  // The last frame before a dusk was of other trees, which may have had more.
+  if night.tick() == 0 { @alive.clear() }
   for i, before in @alive {
     cell = grid.plots[i].cell
     for blossom in night.trees[i].blossoms()..before {

@@ -70,13 +70,21 @@ pub fn Scene.animate(edit self, night: Night, fan: Fan, seconds: F64, is_calm: B
   @petals.fall(night, seconds)
 }
 
-pub fn Scene.draw(edit self, pen: Pen, camera: Camera, night: Night, ripeness: F64) {
+// `morning` runs from 0 at sunrise to 1 in full day. The trees only ripen if there's a harvest.
+pub fn Scene.draw(
+  edit self,
+  pen: Pen,
+  camera: Camera,
+  night: Night,
+  morning: F64,
+  has_harvest: Bool,
+) {
   progress = in_steps(F64(night.tick()) / F64(night_ticks), 360.0)
-  daylight = blend(0.4 * ease(progress, 0.82, 1.0), 1.0, ease(ripeness, 0.0, 0.7))
+  daylight = blend(0.4 * ease(progress, 0.82, 1.0), 1.0, ease(morning, 0.0, 0.7))
   @draw_backdrop(pen, camera, progress, daylight)
-  nighttime = ease(ripeness, 0.4, 0.0)
+  nighttime = ease(morning, 0.4, 0.0)
   if nighttime > 0.0 { @draw_air(pen, camera, nighttime) }
-  @draw_rows(pen, camera, night, daylight, ripeness)
+  @draw_rows(pen, camera, night, daylight, morning, has_harvest)
   @petals.draw(pen, camera, @orchard)
   @wind.draw(pen, camera)
   land.draw_fence(pen, camera, @orchard, 90, daylight)
@@ -121,13 +129,14 @@ fn Scene.draw_rows(
   camera: Camera,
   night: Night,
   daylight: F64,
-  ripeness: F64,
+  morning: F64,
+  has_harvest: Bool,
 ) {
   middle = camera.on_ground(@orchard, Point { x: 0.0, y: 0.0 })
   for i, plot in grid.plots {
     if i == grid.plots.size / 2 { tower.draw(pen, camera, middle, @rotor, daylight) }
     foot = camera.on_ground(@orchard, Point { x: F64(plot.cell.x), y: F64(plot.cell.y) })
-    look = Look.of(night.trees[i], i, camera, daylight, ripeness)
+    look = Look.of(night.trees[i], i, camera, daylight, morning, has_harvest)
     trees.draw(
       pen,
       edit @sprites[i],

@@ -21,14 +21,21 @@ pub type Look {
 }
 
 // Blossoms pale as the frost nears, and are ice blue while it's killing them.
-pub fn Look.of(tree: Tree, seed: Int, camera: Camera, daylight: F64, ripeness: F64) -> Look {
+pub fn Look.of(
+  tree: Tree,
+  seed: Int,
+  camera: Camera,
+  daylight: F64,
+  morning: F64,
+  has_harvest: Bool,
+) -> Look {
   chill = if tree.is_freezing() { 1.0 } else { 0.4 * ease(celsius(tree.margin()), 1.2, 0.0) }
   Look {
     seed,
     alive: tree.blossoms(),
-    chill: in_steps(chill * (1.0 - ease(ripeness, 0.0, 0.2)), 16.0),
+    chill: in_steps(chill * (1.0 - ease(morning, 0.0, 0.2)), 16.0),
     daylight: in_steps(daylight, 8.0),
-    ripeness,
+    ripeness: if has_harvest { morning } else { 0.0 },
     scale: camera.scale,
     density: camera.density,
   }
