@@ -107,7 +107,8 @@ h1 { font-size: 2rem; font-weight: 500; line-height: 1.05 }
 .warmth { --tone: var(--warm) }
 .freezing { --tone: var(--ice) }
 
-dialog.pause { display: grid; gap: 0.6rem; width: 19rem; background: #141b3a; text-align: center }
+dialog { background: #141b3a }
+dialog.pause { display: grid; gap: 0.6rem; width: 19rem; text-align: center }
 dialog.pause > * { margin: 0 }
 dialog.pause button { height: 2.6rem }
 
@@ -120,6 +121,8 @@ dialog.pause button { height: 2.6rem }
 .stars .earned svg { fill: currentColor }
 
 .at-dusk .buttons { flex-wrap: wrap }
+#start, #start-over { padding-inline: 0.2rem; line-height: 1.2; white-space: normal }
+#start-over { width: 5.6rem; font-size: 0.8rem }
 .goals { display: flex; flex: 0 0 100%; justify-content: space-between; margin: 0; padding: 0; container-type: inline-size }
 .goals li { display: flex; align-items: center; gap: 0.25rem; margin: 0 }
 .goals .stars > :not(.earned) { display: none }
@@ -261,6 +264,7 @@ dialog.pause button { height: 2.6rem }
 @media (max-height: 560px), (max-aspect-ratio: 1), (max-width: 560px) {
   .panel { gap: 0.6rem; padding: 0.8rem 1rem }
   h1 { font-size: 1.55rem }
+  .at-dusk h1 { margin: 0 }
   .place, #clock { font-size: 1.2rem }
   .legend { display: none }
   .gauges { grid-template-columns: auto auto auto; gap: 0.8rem }
@@ -276,8 +280,8 @@ dialog.pause button { height: 2.6rem }
 
 @media (max-height: 700px) and (max-aspect-ratio: 1), (max-height: 380px) {
   .gauges + #forecast { display: none }
-  .at-dusk h1 { margin: 0 }
   .lead { line-height: 1.3 }
+  .panel:has(.tonight) .lead { display: none }
   .at-dusk .nights button { height: 2.2rem }
 }
 

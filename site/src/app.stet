@@ -1,13 +1,18 @@
+import widgets/dialog
 import ./controls { HoldArea, PauseMenu }
 import ./dusk { Dusk }
 import ./game
 import ./report { Report }
 import ./speaker { Speaker, WebSpeaker }
+import ./springs
 import ./stage { Stage }
 import ./sunrise { Sunrise }
 import ./watch { Watch }
 
 with Speaker = WebSpeaker {}
+
+// A spring is only dropped once the player has agreed.
+claim before springs.start_over(_) { dialog.confirm returned true }
 
 view Page() {
   <main
@@ -29,5 +34,6 @@ view Page() {
     </HoldArea>
     if game.phase == :morning and game.harvest is some(harvest) { <Report harvest={harvest}/> }
     if game.phase == :paused { <PauseMenu/> }
+    <dialog.ConfirmDialog/>
   </main>
 }

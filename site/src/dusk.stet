@@ -1,4 +1,5 @@
 // The panel before a night begins.
+import widgets/dialog
 import ./forecast { Forecast }
 import ./game
 import ./records
@@ -12,6 +13,23 @@ import ./words
 fn choose(orchard: Orchard, mode: Mode) {
   game.choose(orchard, mode)
   Window.focus("start")
+}
+
+action ask_to_start_over(orchard: Text) {
+  skip if running
+
+  is_sure = await dialog.confirm(
+    "Start the spring over?",
+    detail: "{orchard} goes back to Pink Bud, with all its blossoms. Your bests are kept.",
+    accept: "Start over",
+    decline: "Keep this spring",
+    is_destructive: true,
+  )
+
+  if is_sure {
+    springs.start_over(orchard)
+    Window.focus("start")
+  }
 }
 
 pub view Dusk() {
@@ -47,6 +65,11 @@ pub view Dusk() {
   <div class="buttons">
     <Goals goals={game.goals}/>
     <button id="start" class="primary" autofocus on.click={game.start()}>"Start the night"</button>
+    if game.spring is some(spring) and spring.is_under_way() {
+      <button id="start-over" on.click={ask_to_start_over(game.night.orchard.name)}>
+        "Start the spring over"
+      </button>
+    }
     <sound.Switch/>
   </div>
 }

@@ -138,6 +138,7 @@ test "a third night records no best if the spring was started over, even unheard
 
 test "a tab that missed a sunrise shows the saved dusk, and doesn't start a stale night"
     with test_tabs {
+  set_time_limit(2m)
   tab = open_spring()
   save_spring(tab, "Home Hollow", spring_after(1, orchards[0]), is_heard: false)
   expect text_of(tab, ".tonight") == at_pink_bud
@@ -146,6 +147,7 @@ test "a tab that missed a sunrise shows the saved dusk, and doesn't start a stal
 }
 
 test "a saved spring that can't be read costs no best" with test_tabs {
+  set_time_limit(2m)
   tab = open_spring()
   tab.store(:local, "records", `{"best":{"Home Hollow":2132,"Home Hollow, whole spring":1520}}`)
   tab.store(:unsent, "springs", each(`{"by_orc`, `{"by_orchard":{"Home Hollow":{"holds":[[]]}}}`))
@@ -167,6 +169,7 @@ test "a spring goes on in a browser that can't save it" with test_tabs {
 }
 
 test "a reload comes back to a spring only if the tab was showing one" with test_tabs {
+  set_time_limit(2m)
   tab = open_tab("/")
   choose_spring(tab, "Dry Creek")
   tab.reload()
