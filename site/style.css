@@ -170,6 +170,7 @@ dialog.pause button { height: 2.6rem }
 .tree.chosen rect { fill: #ffffff21; stroke: #fff; stroke-width: 0.08 }
 .tree .full-crop { fill: none; stroke: #ffb06666; stroke-width: 0.05 }
 .tree .peach { fill: #ff9d5c }
+.tree .flower { fill: #f27fae }
 .tree .count { fill: var(--ink); font-size: 0.7px }
 .tree .temperature { fill: #0a1030; font-size: 0.68px; font-weight: 600 }
 .tree .time { fill: #c6cdea; font-size: 0.6px }

@@ -2,13 +2,13 @@
 import ./chart { Chart, Line, Scale }
 import ./game
 import ./rules/grid
-import ./rules/harvest { Harvest }
+import ./rules/harvest { Crop }
 import ./words
 
 const scale = Scale { top: 5.5, bottom: -6.0 }
 
-pub view Diary(harvest: Harvest, edit chosen: Int) {
-  crop = harvest.crops[@chosen]
+pub view Diary(crops: [Crop], edit chosen: Int) {
+  crop = crops[@chosen]
 
   <figure id="diary">
     <figcaption>
@@ -16,7 +16,12 @@ pub view Diary(harvest: Harvest, edit chosen: Int) {
         for i, plot in grid.plots key i { <option value={i}>"Tree {plot.name}"</option> }
       </select>
       <p id="tree-story">
-        "{crop.peaches.with_noun("peach", "peaches")}. "
+        if game.peaches is none {
+          lost = game.night.trees[@chosen].blossoms_lost()
+          "{crop.survivors.with_noun("blossom", "blossoms")} left, and {lost} lost. "
+        } else {
+          "{crop.survivors.with_noun("peach", "peaches")}. "
+        }
         "It was coldest at {words.clock(crop.coldest_tick)}, at {words.degrees(crop.coldest)}."
       </p>
       <ul class="key">

@@ -30,7 +30,7 @@ test "any way of playing ends in a harvest that fits the chart" (
     expect advise(night) != :all_lost
   }
 
-  expect pick(night)?.peaches == night.blossoms()
+  expect pick(night) == night.blossoms()
   expect night.trees.all(tree => tree.readings.all(it => scale.bottom < celsius(it) < scale.top))
   expect spells(night.holds).sum(((from, to)) => to - from) == night.holds.count(it => it)
 }

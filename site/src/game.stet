@@ -1,7 +1,7 @@
 // The state of the game, and the clock that drives it.
 import storage
 import ./records
-import ./rules/harvest { Harvest, pick }
+import ./rules/harvest { pick }
 import ./rules/night { Night }
 import ./rules/orchard { Mode, Orchard, orchards }
 import ./rules/spring { Spring }
@@ -41,7 +41,7 @@ pub var is_new_best = false
 
 pub live mode: Mode = if @spring is none { :one_night } else { :whole_spring }
 pub live goals = @night.orchard.goals_for(@mode)
-pub live harvest: Harvest? = if @does_count { pick(@night) } else { none }
+pub live peaches: Int? = if @does_count { pick(@night) } else { none }
 pub live is_held = not @grips.is_empty()
 
 pub fn choose(orchard: Orchard, mode: Mode) {
@@ -131,8 +131,8 @@ task pass_the_night {
   }
 
   if @spring is some(at_dusk) { @does_count = springs.finish(at_dusk, @night) }
-  if @harvest is some(harvest) {
-    @is_new_best = records.add(@night.orchard.name, @mode, harvest.peaches)
+  if @peaches is some(peaches) {
+    @is_new_best = records.add(@night.orchard.name, @mode, peaches)
   }
 
   enter(:ripening)

@@ -1,22 +1,27 @@
 // The maps' figures as a table, for sorting and for screen readers.
 import fields
 import extra/data_table
+import ./game
 import ./rules/grid
-import ./rules/harvest { Harvest }
+import ./rules/harvest { Crop }
 import ./words
 
-pub data Entry { number: Int, peaches: Int, coldest: Int, tick: Int }
+pub data Entry { number: Int, survivors: Int, coldest: Int, tick: Int }
 pub Entry is fields.Fields
 
-pub view Ledger(harvest: Harvest) {
-  live entries = List.filled_by(harvest.crops.size, number => {
-    crop = harvest.crops[number]
-    Entry { number, peaches: crop.peaches, coldest: crop.coldest, tick: crop.coldest_tick }
+pub view Ledger(crops: [Crop]) {
+  live entries = List.filled_by(crops.size, number => {
+    crop = crops[number]
+    Entry { number, survivors: crop.survivors, coldest: crop.coldest, tick: crop.coldest_tick }
   })
 
   live columns = [
     data_table.column("number", "Tree"),
-    data_table.column("peaches", "Peaches", numeric: true),
+    data_table.column(
+      "survivors",
+      if game.peaches is none { "Blossoms" } else { "Peaches" },
+      numeric: true,
+    ),
     data_table.column("coldest", "Coldest", numeric: true),
     data_table.column("tick", "When", numeric: true),
   ]
@@ -29,7 +34,7 @@ pub view Ledger(harvest: Harvest) {
       view cell(entry, field) {
         match field {
           "number" => "{grid.plots[entry.number].name}"
-          "peaches" => "{entry.peaches}"
+          "survivors" => "{entry.survivors}"
           "coldest" => "{words.degrees(entry.coldest)}"
           else => "{words.clock(entry.tick)}"
         }

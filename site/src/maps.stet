@@ -3,7 +3,7 @@
 import browser
 import ./game
 import ./rules/grid
-import ./rules/harvest { Crop, Harvest }
+import ./rules/harvest { Crop }
 import ./rules/tree { blossoms_per_tree }
 import ./rules/units { celsius }
 import ./scene/color { Color, along, byte, hex }
@@ -12,20 +12,35 @@ import ./words
 
 const marker_radius = 0.92
 
+// A flower that reaches 1 from its middle.
+const five_petals = "M-.32 -.45 A.36 .36 0 1 1 .32 -.45 .36 .36 0 1 1 .52 .17 .36 .36 0 1 1 0 .55"
+  + " .36 .36 0 1 1 -.52 .17 .36 .36 0 1 1 -.32 -.45Z"
+
 const never_froze = hex(0xffabc9)
 
 // The stops are in degrees above the frost point.
 const by_margin = [(-2.5, hex(0x7f7bff)), (-1.0, hex(0x62b4ff)), (0.0, hex(0xd5efff))]
 
-pub view Maps(harvest: Harvest, edit chosen: Int) {
+pub view Maps(crops: [Crop], edit chosen: Int) {
+  is_harvest = game.peaches is not none
+
   <div class="maps">
     <figure id="harvest-map">
       <figcaption>
-        <h2>"The harvest"</h2>
-        <p>"Peaches on each tree, from {blossoms_per_tree} blossoms"</p>
+        if is_harvest {
+          <h2>"The harvest"</h2>
+          <p>"Peaches on each tree, from {blossoms_per_tree} blossoms"</p>
+        } else {
+          <h2>"What's left"</h2>
+          <p>"Blossoms on each tree, out of {blossoms_per_tree}"</p>
+        }
       </figcaption>
-      <TreeMap harvest={harvest} chosen={edit @chosen} label="A map of the harvest">
-        view marker(crop) { <Peaches crop={crop}/> }
+      <TreeMap
+        crops={crops}
+        chosen={edit @chosen}
+        label={if is_harvest { "A map of the harvest" } else { "A map of the blossoms left" }}
+      >
+        view marker(crop) { <Survivors crop={crop} is_harvest={is_harvest}/> }
       </TreeMap>
     </figure>
     <figure id="cold-map">
@@ -33,7 +48,7 @@ pub view Maps(harvest: Harvest, edit chosen: Int) {
         <h2>"The coldest moment"</h2>
         <p>"How cold it got, and when. Pink trees never froze."</p>
       </figcaption>
-      <TreeMap harvest={harvest} chosen={edit @chosen} label="A map of the coldest moments">
+      <TreeMap crops={crops} chosen={edit @chosen} label="A map of the coldest moments">
         view marker(crop) { <Coldest crop={crop}/> }
       </TreeMap>
     </figure>
@@ -48,7 +63,7 @@ fn show_diary() {
 }
 
 // The diary's list of trees makes the same choice from a keyboard.
-view TreeMap(harvest: Harvest, edit chosen: Int, label: Str, marker: view(Crop)) {
+view TreeMap(crops: [Crop], edit chosen: Int, label: Str, marker: view(Crop)) {
   <div class="map">
     <canvas
       width={relief.size}
@@ -70,18 +85,24 @@ view TreeMap(harvest: Harvest, edit chosen: Int, label: Str, marker: view(Crop))
           }
         >
           <rect x="-1" y="-1.15" width="2" height="3" rx="0.5"/>
-          marker(harvest.crops[i])
+          marker(crops[i])
         </g>
       }
     </svg>
   </div>
 }
 
-// The peach's area is the part of the tree's blossoms that survived.
-view Peaches(crop: Crop) {
+// The marker's area is the part of the tree's blossoms that survived.
+view Survivors(crop: Crop, is_harvest: Bool) {
+  radius = marker_radius * (F64(crop.survivors) / F64(blossoms_per_tree)).sqrt()
+
   <circle class="full-crop" r={marker_radius}/>
-  <circle class="peach" r={marker_radius * (F64(crop.peaches) / F64(blossoms_per_tree)).sqrt()}/>
-  <text class="count" y="1.65">{crop.peaches}</text>
+  if is_harvest {
+    <circle class="peach" r={radius}/>
+  } else {
+    <path class="flower" d={five_petals} transform="scale({radius})"/>
+  }
+  <text class="count" y="1.65">{crop.survivors}</text>
 }
 
 view Coldest(crop: Crop) {

@@ -1,9 +1,10 @@
 // The morning's report, which lies over the sunlit orchard.
 import widgets/tabs
 import ./diary { Diary }
+import ./game
 import ./ledger { Ledger }
 import ./maps { Maps }
-import ./rules/harvest { Harvest }
+import ./rules/harvest { coldest_tree, survey }
 
 table Sheet | title: Str {
   maps      | "Maps"
@@ -11,11 +12,12 @@ table Sheet | title: Str {
   orchard   | "The orchard"
 }
 
-pub view Report(harvest: Harvest) {
+pub view Report() {
   var sheet = Sheet.maps
-  var chosen = harvest.coldest_tree()
+  var chosen = coldest_tree(survey(game.night, game.night))
+  live crops = survey(game.night, game.night)
 
-  <section class="report" class.clear={@sheet == :orchard} aria-label="The harvest report">
+  <section class="report" class.clear={@sheet == :orchard} aria-label="The morning's report">
     <tabs.Tabs
       id="report"
       aria-label="Report"
@@ -27,10 +29,10 @@ pub view Report(harvest: Harvest) {
     </tabs.Tabs>
     <tabs.Panel id="report">
       if @sheet == :maps {
-        <Maps harvest={harvest} chosen={edit @chosen}/>
-        <Diary harvest={harvest} chosen={edit @chosen}/>
+        <Maps crops={@crops} chosen={edit @chosen}/>
+        <Diary crops={@crops} chosen={edit @chosen}/>
       } else if @sheet == :ledger {
-        <Ledger harvest={harvest}/>
+        <Ledger crops={@crops}/>
       }
     </tabs.Panel>
   </section>

@@ -1,5 +1,8 @@
 import test_tabs { BrowserTab, css, wait }
-import ./helpers { is_in_view, replay, start_night, text_of }
+import ./helpers {
+  is_in_view, next_sunrise, open_spring, play_night, replay, save_spring, spring_after, start_night,
+  text_of,
+}
 import ./rules/grid
 import ./rules/night { Night }
 import ./rules/orchard { orchards }
@@ -180,10 +183,10 @@ fn check_taps(tab: BrowserTab, width: Int, height: Int) {
   }
 }
 
-fn check_ledger_fits(tab: BrowserTab) {
+fn check_ledger_fits(tab: BrowserTab, survivors: Str = "Peaches") {
   tab.resize(360, 740)
   tab.click("Every tree")
-  expect tab.texts(css(".ledger th")) == ["Tree", "Peaches", "Coldest", "When"]
+  expect tab.texts(css(".ledger th")) == ["Tree", survivors, "Coldest", "When"]
 
   // Sorting adds an arrow to a heading, and brings other figures to the top.
   for column in 1..=4 {
@@ -193,8 +196,6 @@ fn check_ledger_fits(tab: BrowserTab) {
     expect not tab.overflows_horizontally(css(".ledger [aria-rowindex='2'] td:nth-child({column})"))
     expect ["html", ".report", ".ledger > div"].all(box => not tab.overflows_horizontally(css(box)))
   }
-
-  expect tab.texts(css(".ledger td"))[3].starts_with("12:")
 }
 
 // Trees that are warmed through the second frost were coldest at twelve something, which is the
@@ -210,4 +211,43 @@ test "the report fits a small screen" {
   check_maps_and_chart_fit(tab)
   for (width, height) in [(360, 740), (360, 640), (844, 390)] { check_taps(tab, width, height) }
   check_ledger_fits(tab)
+  expect tab.texts(css(".ledger td"))[3].starts_with("12:")
+}
+
+fn check_coldest_map(tab: BrowserTab, night: Night, frost_point: Int) {
+  expect tab.texts(css("#cold-map .temperature")) == lows(night).map(it => words.tenths(it))
+  expect tab.texts(css("#cold-map .time")) == low_ticks(night).map(it => words.hour_and_minute(it))
+  pink = `#cold-map .tree:has(circle[fill="rgb(255 171 201)"]) .temperature`
+  expect tab.texts(css(pink))
+    == lows(night).filter(it => it >= frost_point).map(it => words.tenths(it))
+}
+
+fn mentions_peaches(tab: BrowserTab) -> Bool {
+  shown = tab.screen().lower_ascii()
+  shown.contains("peach") or shown.contains("harvest") or tab.count(css(".peach, .score")) > 0
+}
+
+test "a spring's first two sunrises report blossoms, and have no peaches" {
+  set_time_limit(8m)
+  tab = open_spring()
+  for done, (left, lost, frost) in [("1,870", "530", -3), ("1,796", "74", -2)] {
+    play_night(tab)
+    night = next_sunrise(spring_after(done, orchards[0]), orchards[0])
+    expect tab.texts(css(".panel p")) == [
+      "{left} blossoms left",
+      "That's just what the fan would have saved by itself.",
+      "{lost} were lost in {["Pink Bud", "Full Bloom"][done]}, night {done + 1} of 3.",
+    ]
+    expect text_of(tab, ".panel button") == "Next night" and not mentions_peaches(tab)
+    expect tab.texts(css("#harvest-map .count")) == night.trees.map(tree => "{tree.blossoms()}")
+    check_coldest_map(tab, night, frost * 1_000_000)
+    tab.type("Tree", "Tree B5")
+    expect text_of(tab, "#tree-story").starts_with("40 blossoms left, and 0 lost. It was coldest")
+    tab.type("Tree", "Tree E8")
+    expect text_of(tab, "#tree-story").starts_with("0 blossoms left, and {[40, 0][done]} lost.")
+    check_taps(tab, 360, 740)
+    check_ledger_fits(tab, survivors: "Blossoms")
+    expect not mentions_peaches(tab) and tab.stored(:local, "records") is none
+    tab.click("Next night")
+  }
 }

@@ -36,7 +36,7 @@ fn paint(canvas: HTMLCanvasElement, edit scene: Scene) {
     Camera(width, height, density: density),
     game.night,
     game.ripeness,
-    game.harvest is not none,
+    game.peaches is not none,
   )
 }
 

@@ -1,7 +1,6 @@
 // The panel at sunrise.
 import ./game
 import ./records
-import ./rules/harvest { Harvest }
 import ./rules/orchard { Orchard, orchards }
 import ./rules/weather { Growth }
 import ./springs
@@ -14,32 +13,32 @@ pub view Sunrise() {
   <h1 class="place" tabindex="-1" autofocus>"Sunrise at {game.night.orchard.name}"</h1>
   if not game.does_count {
     <Uncounted/>
-  } else if game.harvest is some(harvest) {
-    <Peaches harvest={harvest}/>
+  } else if game.peaches is some(peaches) {
+    <Peaches peaches={peaches}/>
   } else if game.night.growth is some(growth) {
     <Blossoms growth={growth}/>
   }
 }
 
-view Peaches(harvest: Harvest) {
+view Peaches(peaches: Int) {
   orchard = game.night.orchard
   best_title = if game.mode == :one_night { "best" } else { "best spring" }
 
   <div class="score">
     <p id="peaches">
-      <strong>{harvest.peaches.with_commas()}</strong>
-      if harvest.peaches == 1 { " peach" } else { " peaches" }
+      <strong>{peaches.with_commas()}</strong>
+      if peaches == 1 { " peach" } else { " peaches" }
     </p>
-    <Stars goals={game.goals} peaches={harvest.peaches}/>
+    <Stars goals={game.goals} peaches={peaches}/>
   </div>
   <div class="verdict">
-    <p>{compare(harvest.peaches, game.left_alone.blossoms())}</p>
-    if game.goals.first_where(goal => goal > harvest.peaches) is some(goal) {
-      <p>"{(goal - harvest.peaches).with_commas()} more would earn the next star."</p>
+    <p>{compare(peaches, game.left_alone.blossoms())}</p>
+    if game.goals.first_where(goal => goal > peaches) is some(goal) {
+      <p>"{(goal - peaches).with_commas()} more would earn the next star."</p>
     }
     if game.is_new_best {
       <p>"That's your {best_title} here yet."</p>
-    } else if records.best(orchard.name, game.mode) is some(best) and best > harvest.peaches {
+    } else if records.best(orchard.name, game.mode) is some(best) and best > peaches {
       <p>"Your {best_title} here is {best.with_commas()}."</p>
     }
   </div>

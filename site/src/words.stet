@@ -4,7 +4,9 @@ import ./rules/weather { Growth }
 
 pub fn night_number(growth: Growth) -> Text { "night {Int(growth) + 1}" }
 
-pub fn night_title(growth: Growth) -> Text { "{growth.title}, {night_number(growth)} of {Growth.all.size}" }
+pub fn night_title(growth: Growth) -> Text {
+  "{growth.title}, {night_number(growth)} of {Growth.all.size}"
+}
 
 fn minute_of_day(tick: Int) -> Int { (22 * 60 + tick / ticks_per_minute) % (24 * 60) }
 

@@ -2,54 +2,51 @@
 import ./night { Night }
 import ./weather { Growth }
 
-// One tree's peaches, and its coldest moment.
-pub data Crop { peaches: Int, coldest: Int, coldest_tick: Int }
+// One tree's surviving blossoms, and its coldest moment on one night.
+pub data Crop { survivors: Int, coldest: Int, coldest_tick: Int }
 
-// `crops` goes with `grid.plots`.
-pub type Harvest { pub readonly crops: List<Crop>, pub readonly peaches: Int }
-  claim @peaches == @crops.sum(crop => crop.peaches)
+// Sets what each tree has left after `latest` beside its coldest moment on `chosen`, which may be
+// an earlier night of the same spring. The crops go with `grid.plots`.
+pub fn survey(latest: Night, chosen: Night) -> List<Crop> {
+  claim result.size == latest.trees.size
+  claim every i, tree in latest.trees { result[i].survivors == tree.blossoms() }
 
-// There's nothing to pick until the night is over, or in a spring, until the third one is.
-pub fn pick(night: Night) -> Harvest? {
+  // The coldest moment is one that the tree really had, it had none colder, and none as cold
+  // before.
+  claim every i, tree in chosen.trees {
+    tree.readings[result[i].coldest_tick] == result[i].coldest
+      and every reading in tree.readings { result[i].coldest <= reading }
+      and every tick in 0..result[i].coldest_tick { result[i].coldest < tree.readings[tick] }
+  }
+
+  List.filled_by(latest.trees.size, i => Crop {
+    survivors: latest.trees[i].blossoms(),
+    coldest: chosen.trees[i].coldest(),
+    coldest_tick: chosen.trees[i].coldest_tick,
+  })
+}
+
+// How many peaches there are. There's nothing to pick until the night is over, or in a spring,
+// until the third one is.
+pub fn pick(night: Night) -> Int? {
   claim (result is not none)
     == (night.is_over() and night.growth != Growth.pink_bud and night.growth != Growth.full_bloom)
 
   // Each blossom that survived is one peach.
-  claim if result is some(harvest) {
-    harvest.peaches == night.blossoms()
-      and harvest.crops.size == night.trees.size
-      and every i, tree in night.trees { harvest.crops[i].peaches == tree.blossoms() }
+  claim if result is some(peaches) {
+    peaches == night.blossoms() and peaches == survey(night, night).sum(crop => crop.survivors)
   }
 
-  // The coldest moment is one that the tree really had, it had none colder, and none as cold
-  // before.
-  claim if result is some(harvest) {
-    every i, tree in night.trees {
-      tree.readings[harvest.crops[i].coldest_tick] == harvest.crops[i].coldest
-        and every reading in tree.readings { harvest.crops[i].coldest <= reading }
-        and every tick in 0..harvest.crops[i].coldest_tick {
-          harvest.crops[i].coldest < tree.readings[tick]
-        }
-    }
-  }
-
-  if not (night.is_over() and night.is_last()) { return none }
-  crops = night.trees.map(tree => Crop {
-    peaches: tree.blossoms(),
-    coldest: tree.coldest(),
-    coldest_tick: tree.coldest_tick,
-  })
-
-  Harvest { crops, peaches: crops.sum(crop => crop.peaches) }
+  if night.is_over() and night.is_last() { night.blossoms() } else { none }
 }
 
 // The place of the tree that got coldest.
-pub fn Harvest.coldest_tree(self) -> Int {
-  claim every crop in @crops { @crops[result].coldest <= crop.coldest }
+pub fn coldest_tree(crops: [Crop]) -> Int {
+  claim every crop in crops { crops[result].coldest <= crop.coldest }
 
   var found = 0
-  for i, crop in @crops {
-    if crop.coldest < @crops[found].coldest { found = i }
+  for i, crop in crops {
+    if crop.coldest < crops[found].coldest { found = i }
   }
 
   found

@@ -9,12 +9,12 @@ import ./units { degree }
 const ticks_per_second = 20
 
 // In a spring, the player does the same on every night.
-fn play(orchard: Orchard, mode: Mode, holds: fn(Night) -> Bool) -> Harvest {
+fn play(orchard: Orchard, mode: Mode, holds: fn(Night) -> Bool) -> Int {
   var spring = Spring()
   loop {
     var night = if mode == :one_night { Night(orchard) } else { spring.dusk(orchard) }
     while not night.is_over() { night.advance(holds(night)) }
-    if pick(night) is some(harvest) { return harvest }
+    if pick(night) is some(peaches) { return peaches }
     spring.finish(night)
   }
 }
@@ -53,7 +53,7 @@ fn aim(orchard: Orchard, mode: Mode, worry: Int = -16 * degree / 10) -> Int {
     is_held = 0 < held_for < ticks_per_second / 2 or wants_to_hold(night, tonight)
     held_for = if is_held { held_for + 1 } else { 0 }
     is_held
-  }).peaches
+  })
 }
 
 // How many ticks the button is down, and then up.
@@ -65,12 +65,12 @@ fn tap(orchard: Orchard, mode: Mode, from_second: Int, rhythm: (Int, Int)) -> In
     orchard,
     mode,
     night => night.tick() >= first and (night.tick() - first) % (down + up) < down,
-  ).peaches
+  )
 }
 
 fn lean(orchard: Orchard, mode: Mode, from_second: Int, heading: Int) -> Int {
   first = from_second * ticks_per_second
-  play(orchard, mode, night => night.tick() >= first and night.fan.heading == heading).peaches
+  play(orchard, mode, night => night.tick() >= first and night.fan.heading == heading)
 }
 
 // The beginner holds once the fan is within `slack` degrees of the way that the advice names, and
@@ -86,7 +86,7 @@ fn follow_advice(orchard: Orchard, mode: Mode, slack: Int) -> Int {
 
     if release is none and advice != :warming { release = night.tick() + 8 }
     if release is some(tick) { night.tick() < tick } else { true }
-  }).peaches
+  })
 }
 
 test "the aimer earns three stars, whether it worries a little early or a little late" {
@@ -125,7 +125,7 @@ test "each leaner earns one star at most, and 75 peaches fewer than the aimer" {
 
 test "leaving the fan to turn earns none" {
   (orchard, mode) = (orchards[each(0..5)], Mode.all[each(0..2)])
-  expect stars(orchard.goals_for(mode), play(orchard, mode, _ => false).peaches) == 0
+  expect stars(orchard.goals_for(mode), play(orchard, mode, _ => false)) == 0
 }
 
 // A compass point takes in 22 degrees to each side, and a player may hold as soon as the fan's
@@ -137,17 +137,17 @@ test "doing as the advice says, but letting go late, earns a star, and two at Ho
 }
 
 test "single nights give the harvests that they did before there were springs" {
-  expect orchards.map(it => play(it, :one_night, _ => false).peaches)
-    == [1614, 1307, 1191, 1727, 1111]
+  expect orchards.map(it => play(it, :one_night, _ => false)) == [1614, 1307, 1191, 1727, 1111]
   expect orchards.map(it => aim(it, :one_night)) == [2295, 2136, 2030, 2291, 1937]
 }
 
 test "there's no harvest before sunrise" { expect pick(Night(orchards[0])) is none }
 
 test "the coldest tree is at the bottom of the hollow" {
-  harvest = play(orchards[0], :one_night, _ => false)
+  var night = Night(orchards[0])
+  while not night.is_over() { night.advance(false) }
   lowest = grid.plots.min_by(plot => orchards[0].millimeters_at(plot.cell))
-  expect grid.plots[harvest.coldest_tree()] == lowest
+  expect grid.plots[coldest_tree(survey(night, night))] == lowest
 }
 
 test "a goal is met by exactly that many peaches" {

@@ -84,9 +84,7 @@ pub fn Night.is_last(self) -> Bool { @growth is none or @growth == Growth.petal_
 
 pub fn Night.blossoms(self) -> Int { @trees.sum(tree => tree.blossoms()) }
 
-pub fn Night.blossoms_lost(self) -> Int {
-  @trees.sum(tree => tree.blossoms_at_dusk() - tree.blossoms())
-}
+pub fn Night.blossoms_lost(self) -> Int { @trees.sum(tree => tree.blossoms_lost()) }
 
 pub fn Night.freezing_count(self) -> Int {
   @trees.count(tree => tree.is_freezing() and tree.blossoms() > 0)

@@ -27,7 +27,7 @@ test "Home Hollow's spring, never holding, has peaches only at its third sunrise
   played = play(orchards[0], _ => false)
   expect played.map(night => night.blossoms()) == [1870, 1796, 1520]
   expect played.map(night => night.blossoms_lost()) == [530, 74, 276]
-  expect played.map(night => pick(night)?.peaches) == [none, none, 1520]
+  expect played.map(night => pick(night)) == [none, none, 1520]
   expect blossoms_of(played, "B5") == [40, 40, 34]
 }
 

@@ -73,6 +73,8 @@ pub fn Tree.blossoms(self) -> Int {
 
 pub fn Tree.blossoms_at_dusk(self) -> Int { blossoms_after(@carried) }
 
+pub fn Tree.blossoms_lost(self) -> Int { @blossoms_at_dusk() - @blossoms() }
+
 pub fn blossoms_after(dose: Int) -> Int { max(blossoms_per_tree - dose / fatal_dose, 0) }
 
 // The tree spends one tick in air of this temperature.
