@@ -150,7 +150,8 @@ dialog.pause button { height: 2.6rem }
 @keyframes appear { from { opacity: 0 } }
 
 .report.clear { background: linear-gradient(#141a3a 3.3rem, transparent 3.3rem) }
-.report [role="tablist"] { border: none; box-shadow: none }
+.report > header { display: flex; flex-wrap: wrap; align-items: center; gap: 0.4rem 1rem }
+.report [role="tablist"] { flex: 1 0 auto; border: none; box-shadow: none }
 .report [role="tabpanel"] { max-width: 70rem; margin: 0.8rem auto 0 }
 .report h2 { font: 500 1.35rem var(--font-heading) }
 .report p, .panel p { margin: 0 }
@@ -227,6 +228,7 @@ dialog.pause button { height: 2.6rem }
 
 #forecast { margin: 0; --tone: var(--ink) }
 #forecast figcaption { margin: 0 0 0.4rem; color: var(--dim); font-size: 0.85rem }
+#forecast .mark { text-shadow: 0 0 3px var(--night), 0 0 3px var(--night), 0 0 3px var(--night) }
 #forecast .plot { height: clamp(3.5rem, 11dvh, 6rem) }
 
 #advice {
@@ -315,7 +317,9 @@ dialog.pause button { height: 2.6rem }
   #cold-map { order: 1; margin-top: 0.8rem }
   #tree-story { flex: 1 }
   .key { flex-basis: 100% }
+  #shown-night { flex: auto }
   .map { width: min(100%, 26rem) }
+  .report:has(#shown-night) .map { max-width: max(19rem, 100dvh - 26rem) }
   .best { flex-direction: column-reverse; align-items: end; gap: 0; line-height: 1.2 }
 }
 

@@ -10,6 +10,11 @@ const mark_spacing = 2 * degree
 // `top` and `bottom` are in degrees.
 pub data Scale { top: F64, bottom: F64 }
 
+// A scale that reaches so many degrees above the frost point, and so many below it.
+pub fn Scale.around(frost_point: Int, above: F64, below: F64) -> Scale {
+  Scale { top: celsius(frost_point) + above, bottom: celsius(frost_point) - below }
+}
+
 // How far down the chart a temperature is, in percent.
 fn Scale.down(self, temperature: Int) -> F64 {
   100.0 * (@top - celsius(temperature)) / (@top - @bottom)

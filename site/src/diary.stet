@@ -3,12 +3,13 @@ import ./chart { Chart, Line, Scale }
 import ./game
 import ./rules/grid
 import ./rules/harvest { Crop }
+import ./rules/night { Night }
 import ./words
 
-const scale = Scale { top: 5.5, bottom: -6.0 }
+fn scale_for(night: Night) -> Scale { Scale.around(night.weather.frost_point, 7.5, 4.0) }
 
-pub view Diary(crops: [Crop], edit chosen: Int) {
-  crop = crops[@chosen]
+pub view Diary(crops: [Crop], night: Night, alone: Night, edit chosen: Int) {
+  (crop, scale) = (crops[@chosen], scale_for(night))
 
   <figure id="diary">
     <figcaption>
@@ -17,7 +18,7 @@ pub view Diary(crops: [Crop], edit chosen: Int) {
       </select>
       <p id="tree-story">
         if game.peaches is none {
-          lost = game.night.trees[@chosen].blossoms_lost()
+          lost = night.trees[@chosen].blossoms_lost()
           "{crop.survivors.with_noun("blossom", "blossoms")} left, and {lost} lost. "
         } else {
           "{crop.survivors.with_noun("peach", "peaches")}. "
@@ -33,10 +34,10 @@ pub view Diary(crops: [Crop], edit chosen: Int) {
     <Chart
       label="The tree's temperature"
       scale={scale}
-      frost_point={game.night.weather.frost_point}
+      frost_point={night.weather.frost_point}
       dot={(crop.coldest_tick, crop.coldest)}
     >
-      for (from, to) in spells(game.night.holds) key from {
+      for (from, to) in spells(night.holds) key from {
         <rect
           class="held"
           x={from}
@@ -45,8 +46,8 @@ pub view Diary(crops: [Crop], edit chosen: Int) {
           height={scale.top - scale.bottom}
         />
       }
-      <Line class="alone" temperatures={game.left_alone.trees[@chosen].readings} spacing={1}/>
-      <Line class="actual" temperatures={game.night.trees[@chosen].readings} spacing={1}/>
+      <Line class="alone" temperatures={alone.trees[@chosen].readings} spacing={1}/>
+      <Line class="actual" temperatures={night.trees[@chosen].readings} spacing={1}/>
     </Chart>
   </figure>
 }

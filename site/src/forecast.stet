@@ -1,12 +1,11 @@
 import ./chart { Chart, Line, Scale }
-import ./rules/units { celsius, from_celsius, ticks_per_hour }
+import ./rules/units { from_celsius, ticks_per_hour }
 import ./rules/weather { Weather }
 import ./words
 
 // The night's forecast, with a dot at this tick.
 pub view Forecast(weather: Weather, tick: Int) {
   live hourly = weather.forecast.map(degrees => from_celsius(degrees))
-  live frost = celsius(weather.frost_point)
 
   <figure id="forecast">
     <figcaption>
@@ -14,7 +13,7 @@ pub view Forecast(weather: Weather, tick: Int) {
     </figcaption>
     <Chart
       label="The forecast for each hour"
-      scale={Scale { top: @frost + 3.2, bottom: @frost - 1.8 }}
+      scale={Scale.around(weather.frost_point, 3.2, 1.8)}
       frost_point={weather.frost_point}
       dot={(tick, weather.forecast_at(tick))}
     >

@@ -27,6 +27,10 @@ pub var left_alone = Night(orchards[0])
 // The spring as it was saved at this night's dusk. It's none for a single night.
 pub var spring: Spring? = none
 
+// That spring's finished nights, as they were played and as they'd have been if left alone.
+pub var earlier = List<Night>()
+pub var earlier_alone = List<Night>()
+
 // This turns false at sunrise if the saved spring is no longer that one.
 pub var does_count = true
 
@@ -49,13 +53,17 @@ pub fn choose(orchard: Orchard, mode: Mode) {
     @spring = none
     @night = Night(orchard)
     @left_alone = @night
+    @earlier = []
+    @earlier_alone = []
   } else {
     springs.read_again()
     saved = springs.of(orchard.name)
-    (_, idle) = saved.replay(orchard, is_left_alone: true)
+    (idle_nights, idle) = saved.replay(orchard, is_left_alone: true)
     @spring = saved
     @night = saved.dusk(orchard)
     @left_alone = idle.dusk(orchard)
+    @earlier = saved.replay(orchard).0
+    @earlier_alone = idle_nights
   }
 
   @open_spring.set(if mode == :one_night { "" } else { @night.orchard.name })

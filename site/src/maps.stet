@@ -4,6 +4,7 @@ import browser
 import ./game
 import ./rules/grid
 import ./rules/harvest { Crop }
+import ./rules/night { Night }
 import ./rules/tree { blossoms_per_tree }
 import ./rules/units { celsius }
 import ./scene/color { Color, along, byte, hex }
@@ -21,7 +22,7 @@ const never_froze = hex(0xffabc9)
 // The stops are in degrees above the frost point.
 const by_margin = [(-2.5, hex(0x7f7bff)), (-1.0, hex(0x62b4ff)), (0.0, hex(0xd5efff))]
 
-pub view Maps(crops: [Crop], edit chosen: Int) {
+pub view Maps(crops: [Crop], night: Night, edit chosen: Int) {
   is_harvest = game.peaches is not none
 
   <div class="maps">
@@ -45,11 +46,14 @@ pub view Maps(crops: [Crop], edit chosen: Int) {
     </figure>
     <figure id="cold-map">
       <figcaption>
-        <h2>"The coldest moment"</h2>
+        <h2>
+          "The coldest moment"
+          if night.growth is some(growth) { " of {growth.title}" }
+        </h2>
         <p>"How cold it got, and when. Pink trees never froze."</p>
       </figcaption>
       <TreeMap crops={crops} chosen={edit @chosen} label="A map of the coldest moments">
-        view marker(crop) { <Coldest crop={crop}/> }
+        view marker(crop) { <Coldest crop={crop} frost_point={night.weather.frost_point}/> }
       </TreeMap>
     </figure>
   </div>
@@ -105,8 +109,8 @@ view Survivors(crop: Crop, is_harvest: Bool) {
   <text class="count" y="1.65">{crop.survivors}</text>
 }
 
-view Coldest(crop: Crop) {
-  tint = tint_for(crop.coldest - game.night.weather.frost_point)
+view Coldest(crop: Crop, frost_point: Int) {
+  tint = tint_for(crop.coldest - frost_point)
 
   <circle r={marker_radius} fill="rgb({byte(tint.red)} {byte(tint.green)} {byte(tint.blue)})"/>
   <text class="temperature" y="0.24">{words.tenths(crop.coldest)}</text>

@@ -1,7 +1,7 @@
 import test_tabs { BrowserTab, css, wait }
 import ./helpers {
-  is_in_view, next_sunrise, open_spring, play_night, replay, save_spring, spring_after, start_night,
-  text_of,
+  at_full_bloom, is_in_view, next_sunrise, open_spring, play_night, replay, save_spring,
+  spring_after, start_night, text_of,
 }
 import ./rules/grid
 import ./rules/night { Night }
@@ -151,15 +151,19 @@ test "the report shows what happened to every tree" {
   check_ledger(tab, night)
 }
 
-fn check_maps_and_chart_fit(tab: BrowserTab) {
+fn check_maps_and_chart_fit(tab: BrowserTab, frost_point: Int = -2) {
   tab.resize(1366, 650)
   expect tab.bounding_box(css(".report")).height == 650.0
-  for part in ["[role=tablist]", "#harvest-map", "#cold-map", "#diary", "#diary .hours"] {
+  for part in [
+    ".report > header", "[role=tablist]", "#harvest-map", "#cold-map", "#diary", "#diary .hours",
+  ] {
     expect is_in_view(tab, part, ".report")
   }
 
-  // Each temperature is written beside its own level, on a chart from 5.5° down to −6°.
-  expect tab.texts(css("#diary .mark")) == ["0°", "−2°", "−4°"]
+  // Each temperature is written beside its own level, on a chart from 7.5° above the frost point to
+  // 4° below it.
+  levels = [frost_point + 2, frost_point, frost_point - 2]
+  expect tab.texts(css("#diary .mark")) == levels.map(it => "{it}°".replace("-", "−"))
   plot = tab.bounding_box(css("#diary .plot"))
   for i, mark in tab.bounding_boxes(css("#diary .mark")) {
     expect (mark.y + mark.height / 2.0).is_near(
@@ -249,5 +253,92 @@ test "a spring's first two sunrises report blossoms, and have no peaches" {
     check_ledger_fits(tab, survivors: "Blossoms")
     expect not mentions_peaches(tab) and tab.stored(:local, "records") is none
     tab.click("Next night")
+  }
+}
+
+fn is_chosen_tree_pink(tab: BrowserTab) -> Bool {
+  tab.attribute(css("#cold-map .chosen circle"), "fill") == "rgb(255 171 201)"
+}
+
+test "the third sunrise has the peaches, beside the cold of whichever night is picked" {
+  set_time_limit(6m)
+  tab = open_spring()
+  save_spring(tab, "Home Hollow", spring_after(2, orchards[0]))
+  tab.store(:local, "records", `{"best":{"Home Hollow":2132,"Home Hollow, whole spring":1600}}`)
+  play_night(tab)
+  expect tab.texts(css(".panel p")) == [
+    "1,520 peaches",
+    "That's just what the fan would have saved by itself.",
+    "230 more would earn the next star.",
+    "Your best spring here is 1,600.",
+  ]
+  expect tab.attribute(css(".score .stars"), "aria-label") == "0 of 3 stars"
+  expect text_of(tab, "#shown-night [aria-pressed=true]") == "Petal Fall" and mentions_peaches(tab)
+  expect ["#shown-night", "#harvest-map"].all(part => is_in_view(tab, part, ".report"))
+    and not tab.overflows_horizontally(css(".report"))
+  check_taps(tab, 360, 740)
+
+  tab.type("Tree", "Tree B1")
+  expect text_of(tab, "#tree-story") == "37 peaches. It was coldest at 5:51 am, at −1.4°."
+  expect not is_chosen_tree_pink(tab)
+  tab.click("Pink Bud")
+  expect text_of(tab, "#tree-story") == "37 peaches. It was coldest at 1:11 am, at −2.9°."
+  expect is_chosen_tree_pink(tab)
+
+  nights = [0, 1, 2].map(done => next_sunrise(spring_after(done, orchards[0]), orchards[0]))
+  for i, (title, frost) in [("Pink Bud", -3), ("Full Bloom", -2), ("Petal Fall", -1)] {
+    tab.click(title)
+    check_maps_and_chart_fit(tab, frost_point: frost)
+    expect number_in(tab, "#diary .frost", "y") == F64(-frost)
+    expect tab.texts(css("#harvest-map .count")) == nights[2].trees.map(it => "{it.blossoms()}")
+    check_coldest_map(tab, nights[i], frost * 1_000_000)
+  }
+
+  tab.click("Every tree")
+  expect rows_of(tab)[6] == "B1|37|−1.4°|5:51 am"
+  tab.click("Pink Bud")
+  expect rows_of(tab)[6] == "B1|37|−2.9°|1:11 am"
+  check_ledger_fits(tab)
+}
+
+test "a spring outlasts reloads, and its last report has the nights from before them" {
+  set_time_limit(12m)
+  tab = open_spring("Twin Bowls")
+  play_night(tab, is_in_rhythm: true)
+  tab.reload()
+  expect text_of(tab, ".tonight") == at_full_bloom("2,265")
+  tab.click("Start the night")
+  wait(65s)
+  tab.reload()
+  expect text_of(tab, ".tonight") == at_full_bloom("2,265")
+  play_night(tab, is_in_rhythm: true)
+  expect text_of(tab, "#blossoms-left") == "2,149 blossoms left"
+  tab.click("Next night")
+  play_night(tab, is_in_rhythm: true)
+  expect text_of(tab, "#peaches") == "1,850 peaches"
+  expect tab.is_visible("That's 629 more than the fan would have saved by itself.")
+
+  tab.click("Pink Bud")
+  tab.type("Tree", "Tree D2")
+  expect text_of(tab, "#tree-story") == "30 peaches. It was coldest at 11:54 pm, at −3.5°."
+  expect tab.count(css("rect.held")) == 15 and number_in(tab, "rect.held[x='270']", "width") == 20.0
+  (start, tree) = (spring_after(0, orchards[1]), tab.value("Tree").to_int() else panic("a place"))
+  played = next_sunrise(start, orchards[1], is_in_rhythm: true)
+  check_line(tab, "polyline.actual", played.trees[tree].readings)
+  check_line(tab, "polyline.alone", next_sunrise(start, orchards[1]).trees[tree].readings)
+}
+
+test "each night's chart has its own holds, and the fan by itself was never held all spring" {
+  set_time_limit(6m)
+  tab = open_spring("Twin Bowls")
+  var spring = spring_after(1, orchards[1], is_in_rhythm: true)
+  spring.finish(next_sunrise(spring, orchards[1]))
+  save_spring(tab, "Twin Bowls", spring)
+  play_night(tab)
+  gain = next_sunrise(spring, orchards[1]).blossoms() - (1850 - 629)
+  expect tab.is_visible("That's {gain} more than the fan would have saved by itself.")
+  for (title, holds) in [("Pink Bud", 15), ("Full Bloom", 0), ("Petal Fall", 0)] {
+    tab.click(title)
+    expect tab.count(css("rect.held")) == holds
   }
 }
