@@ -1,5 +1,9 @@
 import test_tabs { BrowserTab, css, open_tab, wait }
-import ./helpers { camera_of, color_at, count_in_crown, is_pink, start_night }
+import ./helpers {
+  camera_of, color_at, count_in_crown, is_icy, is_pink, open_spring, save_spring, spring_after,
+  start_night, text_of,
+}
+import ./rules/grid
 import ./rules/orchard { orchards }
 import ./scene/camera { Point, spot_at }
 
@@ -70,4 +74,45 @@ test "on a phone, held either way, the orchard and the button are both in view" 
     expect not tab.overflows_horizontally(css(".panel"))
     tab.click(button)
   }
+}
+
+// At 18 s into Pink Bud every tree is below −2°, and at 63 s into Petal Fall no living one is.
+test "the frost on the ground, the blue blossoms and the gauges follow a spring's frost points" {
+  set_time_limit(6m)
+  (done, seconds, freezing) = each((0, 18, "8"), (2, 63, "40"))
+  spring = spring_after(done, orchards[0])
+  tab = open_spring()
+  save_spring(tab, "Home Hollow", spring)
+  tab.click("Start the night")
+  wait(1s * seconds - 500ms)
+  tab.resize(1280, 800)
+  wait(500ms)
+  var night = spring.dusk(orchards[0])
+  for _ in 0..20 * seconds { night.advance(false) }
+  expect text_of(tab, "#freezing") == freezing and text_of(tab, "#advice").starts_with("Frost in")
+  expect text_of(tab, "#forecast .mark") == if done == 0 { "−1°|−3°" } else { "1°|−1°" }
+  frost_point = night.weather.frost_point
+  (bar, fill) = (tab.bounding_box(css(".warmth .bar")), tab.bounding_box(css(".warmth .bar span")))
+  full = if done == 0 { 7e6 } else { 6e6 }
+  expect (fill.width / bar.width).is_near(F64(night.warm_layer() - frost_point) / full, 0.005)
+
+  // The ground is read northwest of each tree, where no crown hides it, if it's clearly on one side
+  // of the frost point.
+  var frosted = List<Bool>()
+  for i, tree in night.trees {
+    cell = grid.plots[i].cell
+    spot = Point { x: F64(cell.x), y: F64(cell.y) }
+    if tree.blossoms() >= 20 {
+      expect (count_in_crown(tab, orchards[0], spot, is_icy) > 0) == tree.is_freezing()
+    }
+
+    margin = night.columns[grid.Cell { x: cell.x - 1, y: cell.y - 1 }.index()].low - frost_point
+    if margin.abs() < 150_000 or cell.x.abs() < 3 { continue }
+    gap = Point { x: spot.x - 1.0, y: spot.y - 1.0 }
+    ground = color_at(tab, camera_of(tab).on_ground(orchards[0], gap))
+    expect (ground.g > 145) == (margin < 0)
+    frosted.push(margin < 0)
+  }
+
+  expect frosted.has(true) and (done == 2 or frosted.has(false))
 }

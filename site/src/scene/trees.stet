@@ -3,6 +3,7 @@ import browser
 import math { tau }
 import ../rules/tree { Tree, blossoms_per_tree }
 import ../rules/units { celsius }
+import ../rules/weather { Growth }
 import ./brush { Pen }
 import ./camera { Camera, Point }
 import ./color { Color, blend, ease, hex }
@@ -12,6 +13,7 @@ import ./layer { Area, Layer, in_steps }
 // for pink to 1 for ice blue, and `ripeness` from 0 in blossom to 1 in fruit.
 pub type Look {
   seed: Int,
+  growth: Growth,
   alive: Int,
   chill: F64,
   daylight: F64,
@@ -23,6 +25,7 @@ pub type Look {
 // Blossoms pale as the frost nears, and are ice blue while it's killing them.
 pub fn Look.of(
   tree: Tree,
+  growth: Growth,
   seed: Int,
   camera: Camera,
   daylight: F64,
@@ -32,6 +35,7 @@ pub fn Look.of(
   chill = if tree.is_freezing() { 1.0 } else { 0.4 * ease(celsius(tree.margin()), 1.2, 0.0) }
   Look {
     seed,
+    growth,
     alive: tree.blossoms(),
     chill: in_steps(chill * (1.0 - ease(morning, 0.0, 0.2)), 16.0),
     daylight: in_steps(daylight, 8.0),
@@ -89,7 +93,7 @@ fn paint(pen: Pen, look: Look) {
   pen.ellipse(foot.x, foot.y, 0.5 * look.scale, 0.15 * look.scale, 0, 0, tau)
   brush.fill(pen, hex(0x05081a, alpha: 0.25))
   draw_branches(pen, look)
-  if look.ripeness > 0.0 { draw_leaves(pen, look) }
+  if look.ripeness > 0.0 or look.growth == :petal_fall { draw_leaves(pen, look) }
 
   if look.ripeness < 0.5 {
     draw_buds(pen, look, look.alive, blossoms_per_tree, 1, 0.04, hex(0x6b4a3a))
@@ -117,18 +121,26 @@ fn draw_branches(pen: Pen, look: Look) {
   brush.stroke(pen, bark, 0.055 * look.scale)
 }
 
+// Tight buds are small and deep pink, and the last blossoms are pale.
 fn draw_blossoms(pen: Pen, look: Look) {
-  size = 0.088 * (1.0 - 0.7 * ease(look.ripeness, 0.1, 0.5))
-  for shade, (warm, cold) in [(0xe8679d, 0x3f9be8), (0xff9cc2, 0x7cc6ff), (0xffd3e3, 0xc8ecff)] {
-    color = hex(warm).toward(hex(cold), look.chill)
+  (full_size, pinks) = match look.growth {
+    :pink_bud => (0.06, [0xe0448f, 0xf25c9f, 0xff7db4])
+    :full_bloom => (0.088, [0xe8679d, 0xff9cc2, 0xffd3e3])
+    :petal_fall => (0.078, [0xf5c4d6, 0xffdde9, 0xfff1f5])
+  }
+
+  size = full_size * (1.0 - 0.7 * ease(look.ripeness, 0.1, 0.5))
+  for shade, cold in [0x3f9be8, 0x7cc6ff, 0xc8ecff] {
+    color = hex(pinks[shade]).toward(hex(cold), look.chill)
     draw_buds(pen, look, shade, look.alive, 3, size, color)
   }
 }
 
 fn draw_leaves(pen: Pen, look: Look) {
-  growth = ease(look.ripeness, 0.1, 0.65)
-  draw_buds(pen, look, 0, blossoms_per_tree, 2, 0.24 * growth, hex(0x27582f))
-  draw_buds(pen, look, 1, blossoms_per_tree, 2, 0.15 * growth, hex(0x3d7a3a))
+  first_leaves = if look.growth == :petal_fall { 0.55 } else { 0.0 }
+  fullness = blend(first_leaves, 1.0, ease(look.ripeness, 0.1, 0.65))
+  draw_buds(pen, look, 0, blossoms_per_tree, 2, 0.24 * fullness, hex(0x27582f))
+  draw_buds(pen, look, 1, blossoms_per_tree, 2, 0.15 * fullness, hex(0x3d7a3a))
 }
 
 fn draw_peaches(pen: Pen, look: Look) {
