@@ -53,7 +53,9 @@ pub view Maps(crops: [Crop], night: Night, edit chosen: Int) {
         <p>"How cold it got, and when. Pink trees never froze."</p>
       </figcaption>
       <TreeMap crops={crops} chosen={edit @chosen} label="A map of the coldest moments">
-        view marker(crop) { <Coldest crop={crop} frost_point={night.weather.frost_point}/> }
+        view marker(crop) {
+          <Coldest crop={crop} frost_point={night.weather.frost_point}/>
+        }
       </TreeMap>
     </figure>
   </div>

@@ -17,7 +17,7 @@ pub type Tree {
   pub readonly dose: Int,
   pub readonly coldest_tick: Int,
 }
-  claim @dose == @carried + @readings.sum(reading => bite(reading, @frost_point))
+  claim @dose == @carried + frost_in(@readings, @frost_point)
   claim 0 <= @carried <= @dose
   // The coldest moment is the first tick that had the lowest reading.
   claim 0 <= @coldest_tick < @readings.size
@@ -30,6 +30,10 @@ pub type Tree {
   claim every method {
     @readings.starts_with(old @readings) and @blossoms() <= old @blossoms()
   }
+
+spec fn frost_in(readings: [Int], frost_point: Int) -> Int {
+  readings.sum(reading => if reading < frost_point { frost_point - reading } else { 0 })
+}
 
 fn bite(temperature: Int, frost_point: Int) -> Int {
   claim if temperature < frost_point { temperature + result == frost_point } else { result == 0 }
@@ -62,11 +66,8 @@ pub fn Tree.is_freezing(self) -> Bool { @temperature() < @frost_point }
 
 pub fn Tree.blossoms(self) -> Int {
   claim 0 <= result <= blossoms_per_tree
-  claim result == max(
-    blossoms_per_tree
-      - (@carried + @readings.sum(reading => bite(reading, @frost_point))) / fatal_dose,
-    0,
-  )
+  claim result
+    == max(blossoms_per_tree - (@carried + frost_in(@readings, @frost_point)) / fatal_dose, 0)
 
   blossoms_after(@dose)
 }
@@ -98,4 +99,15 @@ pub proof fn colder_or_longer_is_never_better(harsh: Tree, mild: Tree) {
   require every tick in 0..mild.readings.size { harsh.readings[tick] <= mild.readings[tick] }
   claim harsh.dose >= mild.dose
   claim harsh.blossoms() <= mild.blossoms()
+
+  colder_or_longer_bites_more(harsh.readings, mild.readings, mild.frost_point)
+}
+
+proof fn colder_or_longer_bites_more(harsh: [Int], mild: [Int], frost_point: Int) {
+  require mild.size <= harsh.size and every tick in 0..mild.size { harsh[tick] <= mild[tick] }
+  claim frost_in(harsh, frost_point) >= frost_in(mild, frost_point)
+
+  if mild.size > 0 {
+    colder_or_longer_bites_more(harsh[1..], mild[1..], frost_point)
+  }
 }

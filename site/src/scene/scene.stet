@@ -136,7 +136,15 @@ fn Scene.draw_rows(
   for i, plot in grid.plots {
     if i == grid.plots.size / 2 { tower.draw(pen, camera, middle, @rotor, daylight) }
     foot = camera.on_ground(@orchard, Point { x: F64(plot.cell.x), y: F64(plot.cell.y) })
-    look = Look.of(night.trees[i], night.growth else :full_bloom, i, camera, daylight, morning, has_harvest)
+    look = Look.of(
+      night.trees[i],
+      night.growth else :full_bloom,
+      i,
+      camera,
+      daylight,
+      morning,
+      has_harvest,
+    )
     trees.draw(
       pen,
       edit @sprites[i],
