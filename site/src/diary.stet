@@ -19,7 +19,7 @@ pub view Diary(crops: [Crop], night: Night, alone: Night, edit chosen: Int) {
       <p id="tree-story">
         if game.peaches is none {
           lost = night.trees[@chosen].blossoms_lost()
-          "{crop.survivors.with_noun("blossom", "blossoms")} left, and {lost} lost. "
+          "{crop.survivors.with_noun("blossom", "blossoms")} left, and {lost} lost tonight. "
         } else {
           "{crop.survivors.with_noun("peach", "peaches")}. "
         }

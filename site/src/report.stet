@@ -23,7 +23,11 @@ pub view Report() {
   live alone = game.earlier_alone.get(@shown) else game.left_alone
   live crops = survey(game.night, @night)
 
-  <section class="report" class.clear={@sheet == :orchard} aria-label="The morning's report">
+  <section
+    class="report"
+    class.clear={@sheet == :orchard}
+    aria-label={if game.peaches is none { "The night's report" } else { "The harvest report" }}
+  >
     <header>
       <tabs.Tabs
         id="report"

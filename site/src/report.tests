@@ -246,9 +246,10 @@ test "a spring's first two sunrises report blossoms, and have no peaches" {
     expect tab.texts(css("#harvest-map .count")) == night.trees.map(tree => "{tree.blossoms()}")
     check_coldest_map(tab, night, frost * 1_000_000)
     tab.type("Tree", "Tree B5")
-    expect text_of(tab, "#tree-story").starts_with("40 blossoms left, and 0 lost. It was coldest")
+    expect text_of(tab, "#tree-story").starts_with("40 blossoms left, and 0 lost tonight.")
     tab.type("Tree", "Tree E8")
-    expect text_of(tab, "#tree-story").starts_with("0 blossoms left, and {[40, 0][done]} lost.")
+    expect text_of(tab, "#tree-story")
+      .starts_with("0 blossoms left, and {[40, 0][done]} lost tonight.")
     check_taps(tab, 360, 740)
     check_ledger_fits(tab, survivors: "Blossoms")
     expect not mentions_peaches(tab) and tab.stored(:local, "records") is none
