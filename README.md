@@ -40,21 +40,23 @@ A spring is three nights on one orchard's land. Each dusk brings fresh air and a
 
 ## The rules, and how each is checked
 
-The proofs are about the code in site/src/rules and the best harvests in site/src/records.stet. They cover every call that returns. That no call panics, by an overflow or an index out of range, isn't proved: those are checked at run time, and tested on whole nights of generated play.
+The proofs are about the code in site/src/rules, the best harvests in site/src/records.stet and the saved springs in site/src/springs.stet. What they say of a night holds for a single night and for each night of a spring. They cover every call that returns. That no call panics, by an overflow or an index out of range, isn't proved: those are checked at run time, and tested on whole nights and springs of generated play.
 
 | Rule | Proved | Only tested |
 |-|-|-|
 | Cold air drains downhill. | Every tick drains the air. Draining neither makes nor loses heat, leaves the warm layer alone, and never warms the ground below any contour line, taken as a whole. Some cold does cross a line if, on any slope, the air above is no warmer than the air below, and is at least 0.0001° colder than the layer over it. | Which cells are neighbors, and the shape of the land. How fast cold drains, and how deep it gathers in the hollows. |
 | The fan only mixes warmth that's already there. | After a tick, each cell outside the draft is just as cooling, draining and the warm layer's evening out would have left it. In each cell inside it, the trees' air then gains exactly what the layer above it loses, and is never warmed past that layer. Whatever the player does, no tick adds heat to the air or to the warm layer as a whole, and no air gets warmer than the warmest that there was at dusk. | Each cell's bearing from the fan, and the draft's width and strength. The forecast, and how fast the air cools and the layer evens out. That the warmest air at dusk is the warm layer. |
 | Holding stops the fan, and blows hard. | The heading stays the same in just those ticks when the fan is held, and otherwise turns clockwise by a fixed step. A held fan stirs at least three times as much as a turning one. | How fast it turns. That keys, mice and fingers hold it and let it go, as a canceled touch does too. That keeping a key down doesn't undo a pause. |
-| A tree loses blossoms by how cold it got, and for how long. | Each tree takes one reading at dusk and one in each tick, from the air of its own cell, and none is ever rewritten. Its loss is set by the sum, over its readings, of how far it was below the frost point. Warmer air takes none. A tree that was as cold or colder, for as long or longer, never has more left. | The numbers: frost is below −2 °C, and a blossom dies for each three minutes at one degree below that. Finding a cell's place in the list of cells. |
-| Lost blossoms never return. | No tick of a night adds a blossom to any tree. | That the canvas shows just the living ones. |
-| Each survivor yields one peach. | There's a harvest just when the night has had all its ticks. Each tree's peaches are its living blossoms, and the total is their sum. Its coldest moment is the first of its lowest readings. | That the canvas, the maps, the chart and the table show those figures, and that the land under the maps lies under the right trees. |
-| Your best harvest is kept. | Recording a harvest keeps the greater of it and that orchard's best, and changes no other orchard's. | That the page records each harvest, and that the browser keeps it. That a spare copy brings it back after a crash, and that the better of the two copies counts. |
+| A tree loses blossoms by how cold it got, and for how long. | Each tree takes one reading at dusk and one in each tick, from the air of its own cell, and none is ever rewritten. Its loss is set by the sum, over its readings, of how far it was below that night's frost point, on top of the harm that it carried in. Warmer air takes none. A tree that began the night no better off, and was as cold or colder, for as long or longer, never has more left. | The numbers: each night's frost point, and that a blossom dies for each three minutes at one degree below it. Finding a cell's place in the list of cells. |
+| Lost blossoms never return. | No tick of a night adds a blossom to any tree, and nor does going from a spring's sunrise to its next dusk. | That the canvas shows just the living ones. |
+| Each tree begins a night as the last sunrise left it. | A spring begins with no harm. Its first two sunrises save each tree's harm exactly, with the night's holds, and the next dusk gives each tree just that harm, in the next night's weather. The third sunrise ends the spring. | That no tree is already freezing at dusk. That a saved spring reads back the same, and that one which can't be read is dropped alone. That replaying its holds gives the earlier nights' temperatures for the last report. |
+| A finished night counts once. | A night counts just when its orchard's spring is still the one that it began from, which it then no longer is. One that doesn't count changes nothing, and none touches another orchard's spring. Only starting over, or ending the spring, drops a finished night. The page starts a spring over only after the player has agreed. | That the page saves at each sunrise and at no other point of a night, and that it judges by what other tabs have saved. That a spring outlasts a reload. That it outlasts a crash was tried by hand, by killing Chromium a second after each sunrise. |
+| Each survivor yields one peach. | There's a harvest just when a single night, or a spring's third, has had all its ticks. Each tree's peaches are its living blossoms, and the total is their sum. Its coldest moment on a night is the first of that night's lowest readings. | That the canvas, the maps, the chart and the table show those figures for the night that's picked, and that the land under the maps lies under the right trees. |
+| Your best harvest is kept. | Recording a harvest keeps the greater of it and the best that it's filed under, and changes no other best. | That an orchard's best night and best spring are filed apart. That the page records each harvest that counts, and that the browser keeps it. That a spare copy brings it back after a crash, and that the better of the two copies counts. |
 | The advice never hides a frost. | While the fan turns, it warns of frost just when a living tree is freezing. It never says to wait then, or calls a hold needless while such a tree is in the draft. It says that all is lost just when it is. | Which way it says the frost is, and each tree's bearing. When it says that frost is near, that it's off to one side, or that the layer is spent. |
 | A night takes 72 seconds. | | The pace at 4, 7, 60 and 144 frames a second, that a stall slows the night down, and that pausing or leaving the window stops it. |
 
-All that the page shows is only tested. Page tests play whole nights, and read back the gauges, the chart, and every tree on the maps and in the table. They sample the canvas for frost, the warm layer and the fan's aim. On one night they check each tree's blossoms and peaches bud by bud, apart from the buds behind the tower's mast and dead buds that living ones overlap. They measure the goals, the table and the chart on a 360×740 phone, and the goals, the maps and the chart at 1366×650. Other tests check that the compass marks clear the trees, the mast and the blades at ten sizes of canvas. Which letter is painted on a mark isn't read back. Tests check when the fan, the ice and the sunrise chime are heard, but nobody has listened to the sounds.
+All that the page shows is only tested. Page tests play whole nights, and read back the gauges, the chart, and every tree on the maps and in the table. They sample the canvas for frost, the warm layer and the fan's aim. On one single night, and at each sunrise of one spring, they check each tree's blossoms or peaches bud by bud, apart from the buds behind the tower's mast and dead buds that living ones overlap. They measure the goals, the table and the chart on a 360×740 phone, and the goals, the maps and the chart at 1366×650, for a single night and for a spring. Other tests check that the compass marks clear the trees, the mast and the blades at ten sizes of canvas. Which letter is painted on a mark isn't read back. Tests check when the fan, the ice and the sunrise chime are heard, but nobody has listened to the sounds.
 
 ## The balance
 
@@ -68,7 +70,7 @@ Watching the frost and aiming at it beats tapping or leaning on the button, on e
 | The beginner | Does just as the advice says, but lets go 0.4 s late. | At least one star, and at least two at Home Hollow. |
 | The idler | Never holds. | No star. |
 
-None of this is proved. A test plays every one of these players on every night, and since the weather has no chance in it, that settles how each fares. It says nothing of other ways to play. The aimer is tried worrying at −1.4°, −1.6° and −1.8°, and the 75 peaches are counted from the one at −1.6°. The beginner is tried holding just on the named compass point, and from the edge of that point's eighth of the circle.
+None of this is proved. A test plays every one of these players on every single night and through every spring, and since the weather has no chance in it, that settles how each fares. It says nothing of other ways to play. The aimer is tried worrying at −1.4°, −1.6° and −1.8°, and the 75 peaches are counted from the one at −1.6°. The beginner is tried holding just on the named compass point, and from the edge of that point's eighth of the circle.
 
 ## Choices that the brief left open
 
@@ -79,13 +81,18 @@ None of this is proved. A test plays every one of these players on every night, 
 - A frame that takes over a quarter of a second counts as a quarter of a second, so the night waits out a stall.
 - Leaving the window pauses the night, and lets go of the fan.
 - The fan is read 20 times a second, and a press that begins and ends between two of those ticks does nothing.
-- A reload drops the night in progress, and its report. Only the best harvests and the sound switch are saved.
+- A reload drops the night in progress, and its report. The best harvests, the springs under way and the sound switch are saved. A tab that was showing a spring comes back to its dusk.
+- "Start the spring over" is offered at the second and third dusks. A spring that was started over is a new one, so another tab's night from before doesn't count, even if the new one has been played just the same.
+- A dusk follows what other tabs save. If the spring has changed by the time that a night is started or restarted, the page shows the saved dusk instead.
+- A night that didn't count has no report and no peaches.
+- If the browser can't save, the page says so, and the spring goes on until the tab is reloaded.
+- The charts move with the frost point, and are marked there and 2° to each side, where they reach that far.
 - A best is saved as a number of peaches, so when the goals change it keeps its number, and its stars follow the new goals.
 
 ## The code
 
-- site/src/rules has the air, the fan, the trees, the five orchards and the harvest, with no vars or views.
+- site/src/rules has the air, the fan, the trees, the five orchards, the weather, the spring and the harvest, with no vars or views.
 - site/src/scene paints the canvas.
-- site/src/game.stet has the state and the clock, and the files beside it are the panels, the report and the sound.
+- site/src/game.stet has the state and the clock, records.stet and springs.stet have what's saved, and the other files there are the panels, the report and the sound.
 
-The page uses Stet's look, icons, dialog, tabs, shortcuts and data table. Space is handled by hand, since widgets/shortcuts doesn't hear a key being let go, and so is Escape, to keep it off the list in the pause menu. It leaves widgets/tooltips, since pointing at a tree fills the chart under the maps, which also works by touch.
+The page uses Stet's look, icons, dialog, tabs, shortcuts and data table. Space is handled by hand, since widgets/shortcuts doesn't hear a key being let go, and so is Escape, to keep it off the list in the pause menu. The choices of what to play and of which night to show are the look's segmented buttons, and not tabs, since neither has a panel of its own. It leaves widgets/tooltips, since pointing at a tree fills the chart under the maps, which also works by touch.
