@@ -6,7 +6,7 @@ It's written in Stet, whose pages are experimental. It has only been tried in Ch
 
 ## Playing
 
-Choose one of five orchards, and "One night" or "Whole spring". A night takes 72 seconds. The three goals, one for each star, are shown before it starts, and are marked on the blossom gauge while it lasts.
+Choose one of five orchards, and "One night" or "Whole spring". A night takes 72 seconds. The three goals, one for each star, are shown before it starts, and are marked on the blossom gauge while it lasts. On a phone held sideways the list of orchards scrolls, while the choice of what to play, the goals and the button that starts the night stay in view.
 
 - **Hold Space, the button or the orchard itself** to stop the fan and blow hard. Let go, and it turns again. P or Escape pauses, and M silences it.
 - **White ground is frost,** and blue blossoms are dying. The glowing sheet at the top of the tower is the warm layer, which dims where you draw on it and soon evens out.
@@ -19,6 +19,15 @@ At sunrise the harvest is mapped beside each tree's coldest moment. Point at a t
     stet test           # the page tests need Chromium
     stet prove
     stet release        # writes the site to site/dist
+
+## The advice
+
+While the fan turns, each message stays up for at least two seconds of the night's own time, which a pause doesn't use up. Each night starts afresh, also when it's started over.
+
+- **Once its two seconds are up,** a message gives way as soon as another fits. The new one is whichever fits then, and gets two seconds of its own. Those in between are skipped.
+- **A hold's advice doesn't wait.** Letting go brings the message that fits at once, and starts its two seconds.
+- **Nor does the start or the end of a frost,** or the loss of the last blossom. The advice never hides a frost, and that rule outranks the two seconds. A warning that only changes its direction does wait.
+- **The box's color, and what a screen reader hears,** go with the message that's on the screen.
 
 ## A whole spring
 
@@ -67,7 +76,7 @@ Watching the frost and aiming at it beats tapping or leaning on the button, on e
 | The aimer | Judges by the trees' present temperatures, and makes every hold last at least half a second. | Three stars, and at least 75 peaches more than every tapper and leaner. None if it starts at dusk, on trees that are still warm. |
 | Twelve tappers | Repeat one rhythm until dawn: 0.25 s down and 0.5 s up, 0.5 and 0.5, 1 and 1, or 2 and 1. The first press is at 0, 25 or 40 s. | Two stars at most. |
 | Sixteen leaners | Hold until dawn on one of the eight compass points, from the first time that the fan points there after 0 s or after 25 s. | One star at most. |
-| The beginner | Does just as the advice says, but lets go 0.4 s late. | At least one star, and at least two at Home Hollow. |
+| The beginner | Does just as the advice on the screen says, but lets go 0.4 s late. | At least one star, and at least two at Home Hollow. |
 | The idler | Never holds. | No star. |
 
 None of this is proved. A test plays every one of these players on every single night and through every spring, and since the weather has no chance in it, that settles how each fares. It says nothing of other ways to play. The aimer is tried worrying at −1.4°, −1.6° and −1.8°, and the 75 peaches are counted from the one at −1.6°. The beginner is tried holding just on the named compass point, and from the edge of that point's eighth of the circle.
