@@ -28,7 +28,7 @@ const useful_warmth = degree * 8 / 10
 
 const bearings: List<Bearing> = grid.plots.map(plot => plot.cell.bearing())
 
-spec fn is_dying(tree: Tree, night: Night) -> Bool {
+pub spec fn is_dying(tree: Tree, night: Night) -> Bool {
   tree.blossoms() > 0 and tree.temperature() < night.weather.frost_point
 }
 

@@ -1,7 +1,7 @@
 // These also check that the game is worth playing, with the players that README.md describes.
-import ./advice { advise }
 import ./fan { Fan, angle_between }
 import ./grid
+import ./notice { Notice }
 import ./orchard { Mode, Orchard, orchards }
 import ./spring { Spring }
 import ./units { degree }
@@ -73,12 +73,13 @@ fn lean(orchard: Orchard, mode: Mode, from_second: Int, heading: Int) -> Int {
   play(orchard, mode, night => night.tick() >= first and night.fan.heading == heading)
 }
 
-// The beginner holds once the fan is within `slack` degrees of the way that the advice names, and
-// lets go 0.4 seconds after it says to.
+// The beginner holds once the fan is within `slack` degrees of the way that the advice on the
+// screen names, and lets go 0.4 seconds after it says to.
 fn follow_advice(orchard: Orchard, mode: Mode, slack: Int) -> Int {
-  var release: Int? = none
+  var release: Int? = none, notice = Notice(Night(orchard))
   play(orchard, mode, night => {
-    advice = advise(night)
+    if night.tick() == 0 { notice = Notice(night) } else { notice.follow(night) }
+    advice = notice.advice
     if not night.fan.is_held {
       release = none
       return advice is :frost(way) and angle_between(night.fan.heading, 45 * Int(way)) <= slack
