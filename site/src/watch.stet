@@ -2,7 +2,7 @@
 import ./controls
 import ./forecast { Forecast }
 import ./game
-import ./rules/advice { Advice, advise }
+import ./rules/advice { Advice }
 import ./rules/grid
 import ./rules/tree { blossoms_per_tree }
 import ./rules/units { from_celsius }
@@ -10,7 +10,7 @@ import ./stars { Stars }
 import ./words
 
 pub view Watch() {
-  live advice = advise(game.night)
+  live advice = game.notice.advice
 
   <header>
     <h1 class="place">
