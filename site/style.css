@@ -288,6 +288,15 @@ dialog.pause button { height: 2.6rem }
   .at-dusk .nights button { height: 2.2rem }
 }
 
+/* On a phone held sideways the list scrolls, and the choice of what to play stays above the goals. */
+@media (max-height: 560px) and (aspect-ratio > 1) and (width > 560px) {
+  .at-dusk h1 { font-size: 1.2rem }
+  .lead { line-height: 1.35 }
+  .choices { display: contents }
+  .nights button { scroll-margin-bottom: 9.3rem }
+  .modes { position: sticky; bottom: 5.5rem; background: #1c2133; box-shadow: 0 0 0 0.4rem var(--night) }
+}
+
 @media (max-aspect-ratio: 1), (max-width: 560px) {
   .game { grid-template: "stage" minmax(0, 1fr) "panel" auto / minmax(0, 1fr); height: 100dvh }
   .panel { max-height: 56dvh; border-right: none; border-top: 1px solid var(--line) }

@@ -1,4 +1,4 @@
-import test_tabs { css, open_tab }
+import test_tabs { BrowserTab, css, open_blank_tab, open_tab }
 import ./helpers {
   at_full_bloom, at_pink_bud, is_in_view, open_spring, save_spring, spring_after, text_of,
 }
@@ -29,6 +29,41 @@ test "the goals and the button that starts the night are in view without scrolli
   if height < 640 { return }
   above = tab.bounding_box(css(if height == 640 { ".nights" } else { ".story" }))
   expect above.y + above.height <= tab.bounding_box(css(".goals")).y
+}
+
+// Each part has to end above the next, since what stays in view could otherwise cover another.
+fn expect_choices_in_view(tab: BrowserTab) {
+  expect text_of(tab, ".modes button") == "One night|Whole spring"
+  expect tab.count(css(".goals li")) == 3 and not tab.overflows_horizontally(css(".panel"))
+  var bottom = 0.0
+  for part in [".modes", ".goals", "#start"] {
+    box = tab.bounding_box(css(part))
+    expect is_in_view(tab, part, ".panel") and box.y >= bottom
+    bottom = box.y + box.height
+  }
+
+  expect bottom <= 390.0
+}
+
+test "on a phone held sideways, each dusk has both ways to play in view, wherever the list is" {
+  set_time_limit(3m)
+  tab = open_blank_tab()
+  tab.resize(844, 390)
+  tab.visit("/")
+  expect is_in_view(tab, "h1", ".panel")
+  expect_choices_in_view(tab)
+  tab.click("Whole spring")
+  for done in 0..3 {
+    save_spring(tab, "Home Hollow", spring_after(done, orchards[0]))
+    tab.reload()
+    expect text_of(tab, ".tonight").contains("night {done + 1} of 3")
+    expect is_in_view(tab, "h1", ".panel")
+    expect_choices_in_view(tab)
+    tab.scroll_by(css(".panel"), 0.0, 1000.0)
+    expect_choices_in_view(tab)
+    last = tab.bounding_box(css(".nights button:last-child"))
+    expect last.y >= 0.0 and last.y + last.height <= tab.bounding_box(css(".modes")).y
+  }
 }
 
 test "a spring's dusk has the spring's goals, and its night's own frost point and forecast" {
