@@ -29,6 +29,8 @@ While the fan turns, each message stays up for at least two seconds of the night
 - **Nor does the start or the end of a frost,** or the loss of the last blossom. The advice never hides a frost, and that rule outranks the two seconds. A warning that only changes its direction does wait.
 - **The box's color, and what a screen reader hears,** go with the message that's on the screen.
 
+**An open question for the owner:** should a frost warning stay for its two seconds after the frost has ended? For now it doesn't, since the rule below is that the advice warns just when a tree is freezing. So a tree that hovers at the frost point can still bring a brief message. With no holds, 3 messages are cut short on the five single nights and 38 in the five springs, the briefest after 0.05 s. Letting warnings stay would steady some of those, but would tell the player to hold when nothing is freezing.
+
 ## A whole spring
 
 A spring is three nights on one orchard's land. Each dusk brings fresh air and a fresh warm layer, and the fan starts at north. Everything that shows, sounds or warns of frost follows the night's frost point, which is −2° for a single night.
@@ -62,10 +64,11 @@ The proofs are about the code in site/src/rules, the best harvests in site/src/r
 | A finished night counts once. | A night counts just when its orchard's spring is still the one that it began from, which it then no longer is. One that doesn't count changes nothing, and none touches another orchard's spring. Only starting over, or ending the spring, drops a finished night. The page starts a spring over only after the player has agreed. | That the page saves at each sunrise and at no other point of a night, and that it judges by what other tabs have saved. That a spring outlasts a reload. That it outlasts a crash was tried by hand, by killing Chromium a second after each sunrise. |
 | Each survivor yields one peach. | There's a harvest just when a single night, or a spring's third, has had all its ticks. Each tree's peaches are its living blossoms, and the total is their sum. Its coldest moment on a night is the first of that night's lowest readings. | That the canvas, the maps, the chart and the table show those figures for the night that's picked, and that the land under the maps lies under the right trees. |
 | Your best harvest is kept. | Recording a harvest keeps the greater of it and the best that it's filed under, and changes no other best. | That an orchard's best night and best spring are filed apart. That the page records each harvest that counts, and that the browser keeps it. That a spare copy brings it back after a crash, and that the better of the two copies counts. |
-| The advice never hides a frost. | While the fan turns, it warns of frost just when a living tree is freezing. It never says to wait then, or calls a hold needless while such a tree is in the draft. It says that all is lost just when it is. | Which way it says the frost is, and each tree's bearing. When it says that frost is near, that it's off to one side, or that the layer is spent. |
+| The advice never hides a frost. | While the fan turns, it warns of frost just when a living tree is freezing. It never says to wait then, or calls a hold needless while such a tree is in the draft. It says that all is lost just when it is. All that holds after each tick for the message that's up, however long it has been there. | Which way it says the frost is, and each tree's bearing. When it says that frost is near, that it's off to one side, or that the layer is spent. |
+| The advice stays up long enough to read. | Each message is the one that fitted when it came up. While the fan turns, it stays for 40 ticks, and then for just as long as it fits. Only a hold, a frost's start or end, or the loss of the last blossom cuts it short. In each tick of a hold, and the first after it, the message that fits comes up and its time starts again. | That the page looks at the advice after every tick, and starts afresh at each dusk. That 40 ticks are two seconds, pauses aside. That the box has that message's words and color, and is marked as a status for screen readers. No screen reader has been tried. |
 | A night takes 72 seconds. | | The pace at 4, 7, 60 and 144 frames a second, that a stall slows the night down, and that pausing or leaving the window stops it. |
 
-All that the page shows is only tested. Page tests play whole nights, and read back the gauges, the chart, and every tree on the maps and in the table. They sample the canvas for frost, the warm layer and the fan's aim. On one single night, and at each sunrise of one spring, they check each tree's blossoms or peaches bud by bud, apart from the buds behind the tower's mast and dead buds that living ones overlap. They measure the goals, the table and the chart on a 360×740 phone, and the goals, the maps and the chart at 1366×650, for a single night and for a spring. Other tests check that the compass marks clear the trees, the mast and the blades at ten sizes of canvas. Which letter is painted on a mark isn't read back. Tests check when the fan, the ice and the sunrise chime are heard, but nobody has listened to the sounds.
+All that the page shows is only tested. Page tests play whole nights, and read back the gauges, the chart, and every tree on the maps and in the table. They sample the canvas for frost, the warm layer and the fan's aim. On one single night, and at each sunrise of one spring, they check each tree's blossoms or peaches bud by bud, apart from the buds behind the tower's mast and dead buds that living ones overlap. They measure the goals, the table and the chart on a 360×740 phone, and the goals, the maps and the chart at 1366×650, for a single night and for a spring. At 844×390 they measure the choice of what to play, the goals and the button that starts the night, on a first visit and at each dusk of a spring. Other tests check that the compass marks clear the trees, the mast and the blades at ten sizes of canvas. Which letter is painted on a mark isn't read back. Tests check when the fan, the ice and the sunrise chime are heard, but nobody has listened to the sounds.
 
 ## The balance
 
@@ -100,7 +103,7 @@ None of this is proved. A test plays every one of these players on every single 
 
 ## The code
 
-- site/src/rules has the air, the fan, the trees, the five orchards, the weather, the spring and the harvest, with no vars or views.
+- site/src/rules has the air, the fan, the trees, the five orchards, the weather, the spring, the harvest and the advice, with no vars or views.
 - site/src/scene paints the canvas.
 - site/src/game.stet has the state and the clock, records.stet and springs.stet have what's saved, and the other files there are the panels, the report and the sound.
 
