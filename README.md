@@ -51,24 +51,30 @@ A spring is three nights on one orchard's land. Each dusk brings fresh air and a
 
 ## The rules, and how each is checked
 
-The proofs are about the code in site/src/rules, the best harvests in site/src/records.stet and the saved springs in site/src/springs.stet. What they say of a night holds for a single night and for each night of a spring. They cover every call that returns. That no call panics, by an overflow or an index out of range, isn't proved: those are checked at run time, and tested on whole nights and springs of generated play.
+A night passes in ticks, 20 to a second. The ground is divided into cells, each with its own air among the trees and its own patch of the warm layer. What's proved of a night holds for a single night and for each night of a spring.
+
+The proofs cover the rules in site/src/rules, how a best or a spring is updated, and the question before a spring is started over. They leave out three things, which are only tested:
+
+- **The page's use of the rules,** and all that it shows.
+- **Saving in the browser,** and reading back what was saved.
+- **That nothing panics,** by an overflow or an index out of range. Those are checked at run time, and tested on whole nights and springs of generated play.
 
 | Rule | Proved | Only tested |
 |-|-|-|
-| Cold air drains downhill. | Every tick drains the air. Draining neither makes nor loses heat, leaves the warm layer alone, and never warms the ground below any contour line, taken as a whole. Some cold does cross a line if, on any slope, the air above is no warmer than the air below, and is at least 0.0001° colder than the layer over it. | Which cells are neighbors, and the shape of the land. How fast cold drains, and how deep it gathers in the hollows. |
-| The fan only mixes warmth that's already there. | After a tick, each cell outside the draft is just as cooling, draining and the warm layer's evening out would have left it. In each cell inside it, the trees' air then gains exactly what the layer above it loses, and is never warmed past that layer. Whatever the player does, no tick adds heat to the air or to the warm layer as a whole, and no air gets warmer than the warmest that there was at dusk. | Each cell's bearing from the fan, and the draft's width and strength. The forecast, and how fast the air cools and the layer evens out. That the warmest air at dusk is the warm layer. |
+| Cold air drains downhill. | Every tick drains the air. Draining neither makes nor loses heat, and leaves the warm layer alone. It never moves cold uphill: the ground below any height, taken as a whole, gets no warmer. Some cold does move down if any cell is no warmer than a lower neighbor, and is at least 0.0001° colder than the layer over it. | Which cells are neighbors, and the shape of the land. How fast cold drains, and how deep it gathers in the hollows. |
+| The fan only mixes warmth that's already there. | In each tick, the fan changes only the cells in its draft. There the trees' air gains exactly what the layer above it loses, and is never warmed past that layer. Whatever the player does, no tick adds heat to the air or to the warm layer as a whole, and no air gets warmer than the warmest that there was at dusk. | Each cell's bearing from the fan, and the draft's width and strength. The forecast, and how fast the air cools and the layer evens out. That the warmest air at dusk is the warm layer. |
 | Holding stops the fan, and blows hard. | The heading stays the same in just those ticks when the fan is held, and otherwise turns clockwise by a fixed step. A held fan stirs at least three times as much as a turning one. | How fast it turns. That keys, mice and fingers hold it and let it go, as a canceled touch does too. That keeping a key down doesn't undo a pause. |
-| A tree loses blossoms by how cold it got, and for how long. | Each tree takes one reading at dusk and one in each tick, from the air of its own cell, and none is ever rewritten. Its loss is set by the sum, over its readings, of how far it was below that night's frost point, on top of the harm that it carried in. Warmer air takes none. A tree that began the night no better off, and was as cold or colder, for as long or longer, never has more left. | The numbers: each night's frost point, and that a blossom dies for each three minutes at one degree below it. Finding a cell's place in the list of cells. |
+| A tree loses blossoms by how cold it got, and for how long. | Each tree takes one reading at dusk and one in each tick, from the air of its own cell, and none is ever rewritten. Each reading adds as much harm as it's below that night's frost point, and warmer air adds none. The total harm, with any from earlier nights, sets the loss. Of two trees on one night, one that began with at least as much harm, and was never the warmer, never has more left. | The numbers: each night's frost point, and that a blossom dies for each three minutes at one degree below it. Finding a cell's place in the list of cells. |
 | Lost blossoms never return. | No tick of a night adds a blossom to any tree, and nor does going from a spring's sunrise to its next dusk. | That the canvas shows just the living ones. |
 | Each tree begins a night as the last sunrise left it. | A spring begins with no harm. Its first two sunrises save each tree's harm exactly, with the night's holds, and the next dusk gives each tree just that harm, in the next night's weather. The third sunrise ends the spring. | That no tree is already freezing at dusk. That a saved spring reads back the same, and that one which can't be read is dropped alone. That replaying its holds gives the earlier nights' temperatures for the last report. |
-| A finished night counts once. | A night counts just when its orchard's spring is still the one that it began from, which it then no longer is. One that doesn't count changes nothing, and none touches another orchard's spring. Only starting over, or ending the spring, drops a finished night. The page starts a spring over only after the player has agreed. | That the page saves at each sunrise and at no other point of a night, and that it judges by what other tabs have saved. That a spring outlasts a reload. That it outlasts a crash was tried by hand, by killing Chromium a second after each sunrise. |
+| A finished night counts once. | A night counts just when its orchard's spring is still as it was at that night's dusk. Counting it moves the spring on, so it can't count twice. One that doesn't count changes no spring, and none touches another orchard's. Unless a saved spring can't be read, only starting it over or ending it drops a finished night. "Start the spring over" acts only after the player has agreed. | That a night that didn't count gives no peaches and records no best. That the page saves at each sunrise and at no other point of a night, and that it judges by what other tabs have saved. That a spring outlasts a reload. That it outlasts a crash was tried by hand, by killing Chromium a second after each sunrise. |
 | Each survivor yields one peach. | There's a harvest just when a single night, or a spring's third, has had all its ticks. Each tree's peaches are its living blossoms, and the total is their sum. Its coldest moment on a night is the first of that night's lowest readings. | That the canvas, the maps, the chart and the table show those figures for the night that's picked, and that the land under the maps lies under the right trees. |
 | Your best harvest is kept. | Recording a harvest keeps the greater of it and the best that it's filed under, and changes no other best. | That an orchard's best night and best spring are filed apart. That the page records each harvest that counts, and that the browser keeps it. That a spare copy brings it back after a crash, and that the better of the two copies counts. |
-| The advice never hides a frost. | While the fan turns, it warns of frost just when a living tree is freezing. It never says to wait then, or calls a hold needless while such a tree is in the draft. It says that all is lost just when it is. All that holds after each tick for the message that's up, however long it has been there. | Which way it says the frost is, and each tree's bearing. When it says that frost is near, that it's off to one side, or that the layer is spent. |
-| The advice stays up long enough to read. | Each message is the one that fitted when it came up. While the fan turns, it stays for 40 ticks, and then for just as long as it fits. Only a hold, a frost's start or end, or the loss of the last blossom cuts it short. In each tick of a hold, and the first after it, the message that fits comes up and its time starts again. | That the page looks at the advice after every tick, and starts afresh at each dusk. That 40 ticks are two seconds, pauses aside. That the box has that message's words and color, and is marked as a status for screen readers. No screen reader has been tried. |
+| The advice never hides a frost. | While the fan turns, it warns that there's frost just when a living tree is freezing. It doesn't give that warning during a hold, but never calls the hold needless while such a tree is in the draft. It says that all is lost just when it is. All this is true of the message that's up, however long it has been there. | Which way it says the frost is, and each tree's bearing. When it says that frost is close, that it's off to one side, that warm air is coming down, or that the layer is spent. |
+| The advice stays up long enough to read. | Each message is the one that fitted when it came up. While the fan turns, it stays for 40 ticks, and then for just as long as it fits. Only a hold, a frost's start or end, or the loss of the last blossom cuts it short. During a hold, the message is always the one that fits. Letting go brings the one that fits then, with 40 ticks of its own. | That the page looks at the advice after every tick, and starts afresh at each dusk. That 40 ticks are two seconds, pauses aside. That the box has that message's words and color, and is marked as a status for screen readers. No screen reader has been tried. |
 | A night takes 72 seconds. | | The pace at 4, 7, 60 and 144 frames a second, that a stall slows the night down, and that pausing or leaving the window stops it. |
 
-All that the page shows is only tested. Page tests play whole nights, and read back the gauges, the chart, and every tree on the maps and in the table. They sample the canvas for frost, the warm layer and the fan's aim. On one single night, and at each sunrise of one spring, they check each tree's blossoms or peaches bud by bud, apart from the buds behind the tower's mast and dead buds that living ones overlap. They measure the goals, the table and the chart on a 360×740 phone, and the goals, the maps and the chart at 1366×650, for a single night and for a spring. At 844×390 they measure the choice of what to play, the goals and the button that starts the night, on a first visit and at each dusk of a spring. Other tests check that the compass marks clear the trees, the mast and the blades at ten sizes of canvas. Which letter is painted on a mark isn't read back. Tests check when the fan, the ice and the sunrise chime are heard, but nobody has listened to the sounds.
+Page tests play whole nights, and read back the gauges, the chart, and every tree on the maps and in the table. They sample the canvas for frost, the warm layer and the fan's aim. On one single night, and at each sunrise of one spring, they check each tree's blossoms or peaches bud by bud, apart from the buds behind the tower's mast and dead buds that living ones overlap. They measure the goals, the table and the chart on a 360×740 phone, and the goals, the maps and the chart at 1366×650, for a single night and for a spring. At 844×390 they measure the choice of what to play, the goals and the button that starts the night, on a first visit and at each dusk of a spring. The dusk is measured only without a touch screen. With one the text is larger, so less of it fits on a real phone (see REVIEWS.md). Other tests check that the compass marks clear the trees, the mast and the blades at ten sizes of canvas. Which letter is painted on a mark isn't read back. Tests check when the fan, the ice and the sunrise chime are heard, but nobody has listened to the sounds.
 
 ## The balance
 
