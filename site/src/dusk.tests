@@ -1,6 +1,7 @@
 import test_tabs { BrowserTab, css, open_blank_tab, open_tab }
 import ./helpers {
-  at_full_bloom, at_pink_bud, is_in_view, open_spring, save_spring, spring_after, text_of,
+  at_full_bloom, at_pink_bud, expect_in_view, first_visit, is_in_view, open_spring, save_spring,
+  spring_after, text_of,
 }
 import ./rules/orchard { orchards }
 
@@ -119,5 +120,69 @@ test "all of each dusk is in view without scrolling, with the best as a number" 
     // The forecast comes last, so if the goals don't cover it, they cover nothing.
     forecast = tab.bounding_box(css("#forecast"))
     expect forecast.y + forecast.height <= tab.bounding_box(css(".goals")).y
+  }
+}
+
+const chosen = ".nights [aria-pressed=true]"
+
+// The chosen orchard, both ways to play, the goals and the buttons.
+fn expect_dusk_in_view(tab: BrowserTab) {
+  expect_in_view(tab, [chosen, ".modes", ".goals", "#start", "[aria-label=Sound]"])
+  if tab.is_visible("Start the spring over") { expect_in_view(tab, ["#start-over"]) }
+}
+
+fn expect_orchards_in_view(tab: BrowserTab) {
+  for i in 1..=5 { expect_in_view(tab, [".nights button:nth-child({i})"]) }
+}
+
+test "a first visit with a touch screen has the choices, the goals and how to hold in view" {
+  (width, height) = each((360, 640), (360, 740), (375, 553))
+  tab = first_visit(width, height)
+  expect text_of(tab, ".modes button, .goals li")
+    == "One night|Whole spring|1,900|2,025|2,250 peaches"
+  expect tab.has_text(css(".lead"), "Hold Space, or press on the orchard, to stop the fan")
+  expect_in_view(tab, [".lead"])
+  expect_dusk_in_view(tab)
+  if height >= 640 { expect_orchards_in_view(tab) }
+  if height == 740 {
+    expect tab.texts(css(".story, #forecast figcaption")) == [
+      "One deep hollow, and a night that gets slowly colder.",
+      "Forecast: down to −2.5°, colder in hollows",
+    ]
+    expect_in_view(tab, ["h1", ".story", "#forecast"])
+  }
+}
+
+test "with a touch screen, a spring's later dusks have their night and all three buttons in view" {
+  set_time_limit(3m)
+  (width, height) = each((360, 740), (360, 640), (375, 553))
+  tab = first_visit(width, height)
+  tab.tap("Whole spring")
+  at_petal_fall = "Petal Fall, night 3 of 3 Frost point −1°. 1,796 blossoms left."
+  for i, tonight in [at_full_bloom("1,870"), at_petal_fall] {
+    save_spring(tab, "Home Hollow", spring_after(i + 1, orchards[0]))
+    expect text_of(tab, "{chosen} div span, .tonight") == "Home Hollow|{tonight}"
+    expect_in_view(tab, [".tonight", "#start-over"])
+    expect_dusk_in_view(tab)
+  }
+}
+
+test "on a phone held sideways, the last orchard's dusk has its name and its night in view" {
+  set_time_limit(3m)
+  tab = first_visit(844, 390, has_touch: each(true, false))
+  tab.click("Whole spring")
+  tab.click(css(".nights span", text: "Black Frost"))
+  save_spring(tab, "Black Frost", spring_after(1, orchards[4]))
+  for _ in 0..2 {
+    expect text_of(tab, "{chosen} div span, .tonight") == "Black Frost|{at_full_bloom("1,459")}"
+    expect_in_view(tab, [".tonight"])
+    expect_dusk_in_view(tab)
+    tab.reload()
+  }
+
+  for orchard in orchards[..4] {
+    tab.click(css(".nights span", text: orchard.name))
+    expect text_of(tab, "{chosen} div span") == orchard.name
+    expect_dusk_in_view(tab)
   }
 }

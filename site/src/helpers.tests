@@ -1,5 +1,5 @@
 import json
-import test_tabs { BrowserTab, TestColor, css, open_tab, wait }
+import test_tabs { BrowserTab, TestColor, css, open_blank_tab, open_tab, wait }
 import ./rules/night { Night }
 import ./rules/orchard { Orchard }
 import ./rules/spring { Spring }
@@ -65,6 +65,16 @@ pub fn open_spring(name: Str = "Home Hollow") -> BrowserTab {
   tab.set_reduced_motion(true)
   tab.set_frame_rate(4)
   choose_spring(tab, name)
+  tab
+}
+
+pub fn first_visit(width: Int, height: Int, has_touch: Bool = true) -> BrowserTab {
+  tab = open_blank_tab()
+  if has_touch { tab.add_touch_screen() }
+  tab.resize(width, height)
+  tab.set_reduced_motion(true)
+  tab.set_frame_rate(4)
+  tab.visit("/")
   tab
 }
 
@@ -136,4 +146,18 @@ pub fn is_in_view(tab: BrowserTab, selector: Str, within: Str) -> Bool {
     and box.y >= frame.y
     and box.x + box.width <= frame.x + frame.width
     and box.y + box.height <= frame.y + frame.height
+}
+
+// Each part has to be whole, uncovered and there without scrolling. Pointing at a place fails if
+// something else is there, and moves the part if it had to be scrolled to.
+pub fn expect_in_view(tab: BrowserTab, selectors: [Str]) {
+  for selector in selectors {
+    box = tab.bounding_box(css(selector))
+    (middle, level) = (box.width / 2.0, box.height / 2.0)
+    for (x, y) in [(middle, 1.0), (middle, box.height - 1.0), (1.0, level), (box.width - 1.0, level)] {
+      tab.point_at(css(selector), x, y)
+    }
+
+    expect (selector, tab.bounding_box(css(selector))) == (selector, box)
+  }
 }
