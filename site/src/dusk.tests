@@ -1,4 +1,5 @@
-import test_tabs { BrowserTab, css, open_blank_tab, open_tab }
+import json
+import test_tabs { BrowserTab, css, open_blank_tab, open_tab, wait }
 import ./helpers {
   at_full_bloom, at_pink_bud, expect_in_view, first_visit, is_in_view, open_spring, save_spring,
   spring_after, text_of,
@@ -184,5 +185,40 @@ test "on a phone held sideways, the last orchard's dusk has its name and its nig
     tab.click(css(".nights span", text: orchard.name))
     expect text_of(tab, "{chosen} div span") == orchard.name
     expect_dusk_in_view(tab)
+  }
+}
+
+// Every orchard has a best, which takes room in the list. Each dusk is seen on one phone after
+// another, as it would be if the phone were turned.
+test "every dusk of every orchard has all that it needs in view, on any phone" {
+  set_time_limit(6m)
+  (has_touch, orchard) = (each(true, false), orchards[each(0..5)])
+  tab = first_visit(360, 740, has_touch: has_touch)
+  entries = orchards.flat_map(it => [Text(it.name), "{it.name}, whole spring"])
+  tab.store(
+    :local,
+    "records",
+    json.object().put("best", Map.of(entries, it => (it, 2222))).finish(),
+  )
+  tab.click(css(".nights span", text: orchard.name))
+  expect tab.count(css(".nights small")) == 5
+  expect_dusk_fits_phones(tab)
+  tab.click("Whole spring")
+  for done in 0..3 {
+    save_spring(tab, orchard.name, spring_after(done, orchard))
+    expect tab.has_text(css(".tonight"), "night {done + 1} of 3")
+    expect_dusk_fits_phones(tab)
+  }
+}
+
+fn expect_dusk_fits_phones(tab: BrowserTab) {
+  for (width, height) in [(844, 390), (375, 553), (360, 640), (360, 740)] {
+    tab.resize(width, height)
+    wait(250ms)
+    expect_dusk_in_view(tab)
+    expect_in_view(tab, [if tab.is_visible(css(".tonight")) { ".tonight" } else { ".lead" }])
+    expect not tab.overflows_horizontally(css(".panel, .nights, .nights button, .modes button"))
+    if width == 360 { expect_orchards_in_view(tab) }
+    if height == 740 { expect_in_view(tab, ["h1", ".lead", ".story", "#forecast"]) }
   }
 }
