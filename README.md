@@ -6,7 +6,7 @@ It's written in Stet, whose pages are experimental. It has only been tried in Ch
 
 ## Playing
 
-Choose one of five orchards, and "One night" or "Whole spring". A night takes 72 seconds. The three goals, one for each star, are shown before it starts, and are marked on the blossom gauge while it lasts. On a phone held sideways the list of orchards scrolls, while the choice of what to play, the goals and the button that starts the night stay in view.
+Choose one of five orchards, and "One night" or "Whole spring". A night takes 72 seconds. The three goals, one for each star, are shown before it starts, and are marked on the blossom gauge while it lasts.
 
 - **Hold Space, the button or the orchard itself** to stop the fan and blow hard. Let go, and it turns again. P or Escape pauses, and M silences it.
 - **White ground is frost,** and blue blossoms are dying. The glowing sheet at the top of the tower is the warm layer, which dims where you draw on it and soon evens out.
@@ -19,6 +19,12 @@ At sunrise the harvest is mapped beside each tree's coldest moment. Point at a t
     stet test           # the page tests need Chromium
     stet prove
     stet release        # writes the site to site/dist
+
+## What stays in view
+
+- **Every dusk** shows the chosen orchard, both ways to play, the goals, the buttons, and a spring's night, frost point and blossoms left. That holds at 360×740, 360×640, 375×553 and 844×390, with a touch screen or without. All five orchards fit at 360×640, and the whole dusk at 360×740.
+- **Where the list of orchards doesn't fit, it scrolls,** and opens at the chosen one. It then has a scroll bar, and an arrow at each end that has more beyond it.
+- **On a short screen,** the opening words say only how to hold the fan, and a spring's night takes their place. A dusk that's 560 px high or less has no forecast.
 
 ## The advice
 
@@ -74,7 +80,7 @@ The proofs cover the rules in site/src/rules, how a best or a spring is updated,
 | The advice stays up long enough to read. | Each message is the one that fitted when it came up. While the fan turns, it stays for 40 ticks, and then for just as long as it fits. Only a hold, a frost's start or end, or the loss of the last blossom cuts it short. During a hold, the message is always the one that fits. Letting go brings the one that fits then, with 40 ticks of its own. | That the page looks at the advice after every tick, and starts afresh at each dusk. That 40 ticks are two seconds, pauses aside. That the box has that message's words and color, and is marked as a status for screen readers. No screen reader has been tried. |
 | A night takes 72 seconds. | | The pace at 4, 7, 60 and 144 frames a second, that a stall slows the night down, and that pausing or leaving the window stops it. |
 
-Page tests play whole nights, and read back the gauges, the chart, and every tree on the maps and in the table. They sample the canvas for frost, the warm layer and the fan's aim. On one single night, and at each sunrise of one spring, they check each tree's blossoms or peaches bud by bud, apart from the buds behind the tower's mast and dead buds that living ones overlap. They measure the goals, the table and the chart on a 360×740 phone, and the goals, the maps and the chart at 1366×650, for a single night and for a spring. At 844×390 they measure the choice of what to play, the goals and the button that starts the night, on a first visit and at each dusk of a spring. The dusk is measured only without a touch screen. With one the text is larger, so less of it fits on a real phone (see REVIEWS.md). Other tests check that the compass marks clear the trees, the mast and the blades at ten sizes of canvas. Which letter is painted on a mark isn't read back. Tests check when the fan, the ice and the sunrise chime are heard, but nobody has listened to the sounds.
+Page tests play whole nights, and read back the gauges, the chart, and every tree on the maps and in the table. They sample the canvas for frost, the warm layer and the fan's aim. On one single night, and at each sunrise of one spring, they check each tree's blossoms or peaches bud by bud, apart from the buds behind the tower's mast and dead buds that living ones overlap. They measure the goals, the table and the chart on a 360×740 phone, and the goals, the maps and the chart at 1366×650, for a single night and for a spring. At 844×390 they measure the choice of what to play, the goals and the button that starts the night, on a first visit and at each dusk of a spring. They measure every dusk of every orchard at the four phone sizes, with a touch screen and without. Other tests check that the compass marks clear the trees, the mast and the blades at ten sizes of canvas. Which letter is painted on a mark isn't read back. Tests check when the fan, the ice and the sunrise chime are heard, but nobody has listened to the sounds.
 
 ## The balance
 

@@ -30,11 +30,38 @@ body { background: var(--night); color: var(--ink) }
   grid-area: panel;
   display: flex;
   flex-direction: column;
-  gap: 1rem;
+  --gap: 1rem;
+  gap: var(--gap);
   padding: 1.4rem;
   overflow-y: auto;
   border-right: 1px solid var(--line);
 }
+
+/* What's below this box stays in view, and what doesn't fit in it scrolls. */
+.scrolls { display: flex; flex-direction: column; gap: inherit }
+.scrolls > * { flex: none }
+
+/* A box that scrolls has a bar, and a glow and an arrow at each end that has more beyond it. The
+   first two layers move with the content, and hide those when the end is reached. The padding
+   leaves room for a focus ring. */
+.scrolls, .nights {
+  margin: -4px;
+  padding: 4px;
+  overflow-y: auto;
+  scroll-padding: 4px;
+  scrollbar-width: auto;
+  scrollbar-color: auto;
+  background:
+    linear-gradient(var(--night) 0 0) top / 100% 18px no-repeat local,
+    linear-gradient(var(--night) 0 0) bottom / 100% 18px no-repeat local,
+    conic-gradient(from 135deg at top, var(--ink) 90deg, transparent 0) 50% 2px / 14px 7px no-repeat,
+    conic-gradient(from -45deg at bottom, var(--ink) 90deg, transparent 0) 50% calc(100% - 2px) / 14px 7px no-repeat,
+    radial-gradient(farthest-side at top, #a9b1d366, transparent) top / 100% 16px no-repeat,
+    radial-gradient(farthest-side at bottom, #a9b1d366, transparent) bottom / 100% 16px no-repeat;
+}
+
+:is(.scrolls, .nights)::-webkit-scrollbar { width: 6px; height: 6px }
+:is(.scrolls, .nights)::-webkit-scrollbar-thumb { border-radius: 3px; background: var(--dim) }
 
 .stage { grid-area: stage; position: relative; min-height: 0 }
 
@@ -49,7 +76,10 @@ h1 { font-size: 2rem; font-weight: 500; line-height: 1.05 }
 .tonight { font-style: normal }
 .tonight strong { display: block; color: var(--blossom) }
 
-.choices, .nights { display: grid; gap: 0.35rem }
+/* The list is the first to give up room, down to a row and a half. */
+.choices { display: contents }
+.nights { display: grid; gap: 0.35rem; min-height: 4.8rem }
+.modes { margin-top: calc(0.35rem - var(--gap)) }
 .segmented { display: flex; width: auto; background: #ffffff12 }
 .segmented button { flex: auto; height: auto; min-height: 1.9rem; color: var(--dim) }
 .segmented button[aria-pressed="true"] { background: #ffb06640; color: var(--ink) }
@@ -120,7 +150,7 @@ dialog.pause button { height: 2.6rem }
 .stars .earned { color: #ffd166 }
 .stars .earned svg { fill: currentColor }
 
-.at-dusk .buttons { flex-wrap: wrap }
+.at-dusk .buttons { position: static; flex-wrap: wrap; box-shadow: none }
 #start, #start-over { padding-inline: 0.2rem; line-height: 1.2; white-space: normal }
 #start-over { width: 5.6rem; font-size: 0.8rem }
 .goals { display: flex; flex: 0 0 100%; justify-content: space-between; margin: 0; padding: 0; container-type: inline-size }
@@ -257,7 +287,7 @@ dialog.pause button { height: 2.6rem }
 .dead { --tone: #6b4a3a }
 
 @media (max-height: 700px) {
-  .panel { gap: 0.7rem; padding: 1rem }
+  .panel { --gap: 0.7rem; padding: 1rem }
   .legend { display: none }
   .nights button { height: 2.1rem }
   .at-dusk .chart { display: none }
@@ -265,7 +295,10 @@ dialog.pause button { height: 2.6rem }
 
 /* A phone, held either way, has room for just a row of gauges. */
 @media (max-height: 560px), (max-aspect-ratio: 1), (max-width: 560px) {
-  .panel { gap: 0.6rem; padding: 0.8rem 1rem }
+  .panel { --gap: 0.6rem; padding: 0.8rem 1rem }
+
+  /* The look enlarges text for a touch screen, and the dusk has no room for that. */
+  .at-dusk .panel, .nights button, .modes button { font-size: 0.875rem }
   h1 { font-size: 1.55rem }
   .at-dusk h1 { margin: 0 }
   .place, #clock { font-size: 1.2rem }
@@ -283,33 +316,39 @@ dialog.pause button { height: 2.6rem }
 
 @media (max-height: 700px) and (max-aspect-ratio: 1), (max-height: 380px) {
   .gauges + #forecast { display: none }
-  .lead { line-height: 1.3 }
-  .panel:has(.tonight) .lead { display: none }
   .at-dusk .nights button { height: 2.2rem }
 }
 
-/* On a phone held sideways the list scrolls, and the choice of what to play stays above the goals. */
-@media (max-height: 560px) and (aspect-ratio > 1) and (width > 560px) {
+/* A short screen's dusk says just how to hold, and a spring's has its night in place of that. */
+@media (max-height: 700px) and (max-aspect-ratio: 1), (max-height: 560px) {
+  .at-dusk .panel { --gap: 0.4rem; padding-block: 0.6rem }
   .at-dusk h1 { font-size: 1.2rem }
-  .lead { line-height: 1.35 }
-  .choices { display: contents }
-  .nights button { scroll-margin-bottom: 9.3rem }
-  .modes { position: sticky; bottom: 5.5rem; background: #1c2133; box-shadow: 0 0 0 0.4rem var(--night) }
+  .at-dusk #forecast figcaption { margin: 0 }
+  .lead, .story { line-height: 1.3 }
+  .story { min-height: 2.6em }
+  .lead span, .panel:has(.tonight) .lead { display: none }
+}
+
+@media (max-height: 560px) {
+  .at-dusk #forecast { display: none }
 }
 
 @media (max-aspect-ratio: 1), (max-width: 560px) {
   .game { grid-template: "stage" minmax(0, 1fr) "panel" auto / minmax(0, 1fr); height: 100dvh }
   .panel { max-height: 56dvh; border-right: none; border-top: 1px solid var(--line) }
-  .at-dusk .panel { max-height: max(56dvh, 100dvh - 280px) }
-  .nights { grid-template-columns: 1fr 1fr }
+  .at-dusk .panel { max-height: max(70dvh, 100dvh - 180px) }
   .nights button { height: 2.4rem; padding-inline: 0.55rem; gap: 0.2rem }
+  .report { padding-inline: 0.6rem }
+  .at-dusk .chart { display: none }
+}
 
-  /* Five orchards in two columns leave one place free, and the panel has no other room. */
+/* Five orchards in two columns leave one place free, and the panel has no other room. */
+@media (max-aspect-ratio: 1) and (min-width: 22em), (22em <= width <= 560px) {
+  .nights { grid-template-columns: 1fr 1fr }
+  .choices { display: grid }
   .choices > * { grid-area: 1 / 1 }
   .modes { place-self: end; width: calc(50% - 0.175rem) }
   .modes button { padding-inline: 0; font-size: 0.78rem }
-  .report { padding-inline: 0.6rem }
-  .at-dusk .chart { display: none }
 }
 
 /* In a short window, the headings and the chart give up room, so that the maps needn't shrink much. */

@@ -1,4 +1,5 @@
 // The panel before a night begins.
+import browser
 import widgets/dialog
 import ./forecast { Forecast }
 import ./game
@@ -33,35 +34,35 @@ action ask_to_start_over(orchard: Text) {
 }
 
 pub view Dusk() {
-  <h1>"Frost in the Peach Orchard"</h1>
-  <p class="lead">
-    "Cold air is pooling in the hollows. "
-    <strong>"Hold Space, or press on the orchard,"</strong>
-    " to stop the fan and blow warm air down on the blossoms. "
-    "The warm layer is thin, and it has to last until dawn."
-  </p>
-  <div class="choices">
-    <div class="nights" role="group" aria-label="Orchards">
-      for orchard in orchards { <OrchardButton orchard={orchard}/> }
-    </div>
-    <div class="modes segmented" role="group" aria-label="What to play">
-      for mode in Mode.all {
-        <button aria-pressed={mode == game.mode} on.click={choose(game.night.orchard, mode)}>
-          {mode.title}
-        </button>
-      }
-    </div>
-  </div>
-  if game.night.growth is some(growth) {
-    <p class="story tonight">
-      <strong>{words.night_title(growth)}</strong>
-      " Frost point {words.whole_degrees(game.night.weather.frost_point)}. "
-      "{game.night.blossoms().with_noun("blossom", "blossoms")} left."
+  <div class="scrolls">
+    <h1>"Frost in the Peach Orchard"</h1>
+    <p class="lead">
+      <span>"Cold air is pooling in the hollows. "</span>
+      <strong>"Hold Space, or press on the orchard,"</strong>
+      " to stop the fan and blow warm air down on the blossoms. "
+      <span>"The warm layer is thin, and it has to last until dawn."</span>
     </p>
-  } else {
-    <p class="story">{game.night.orchard.story}</p>
-  }
-  <Forecast weather={game.night.weather} tick={0}/>
+    <div class="choices">
+      <Orchards/>
+      <div class="modes segmented" role="group" aria-label="What to play">
+        for mode in Mode.all {
+          <button aria-pressed={mode == game.mode} on.click={choose(game.night.orchard, mode)}>
+            {mode.title}
+          </button>
+        }
+      </div>
+    </div>
+    if game.night.growth is some(growth) {
+      <p class="story tonight">
+        <strong>{words.night_title(growth)}</strong>
+        " Frost point {words.whole_degrees(game.night.weather.frost_point)}. "
+        "{game.night.blossoms().with_noun("blossom", "blossoms")} left."
+      </p>
+    } else {
+      <p class="story">{game.night.orchard.story}</p>
+    }
+    <Forecast weather={game.night.weather} tick={0}/>
+  </div>
   <div class="buttons">
     <Goals goals={game.goals}/>
     <button id="start" class="primary" autofocus on.click={game.start()}>"Start the night"</button>
@@ -71,6 +72,24 @@ pub view Dusk() {
       </button>
     }
     <sound.Switch/>
+  </div>
+}
+
+view Orchards() {
+  // An observer is called at once, and then whenever the list's room changes, as when a phone is
+  // turned.
+  task keep_the_chosen_one_in_view {
+    restart on game.night.orchard.name
+
+    await next_draw()
+    list = document.element("div.nights")
+    ResizeObserver(
+      _ => list.query_selector("[aria-pressed=true]")?.scroll_into_view(block: :nearest)
+    ).observe(list)
+  }
+
+  <div class="nights" role="group" aria-label="Orchards">
+    for orchard in orchards { <OrchardButton orchard={orchard}/> }
   </div>
 }
 

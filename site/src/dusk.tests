@@ -1,8 +1,8 @@
 import json
 import test_tabs { BrowserTab, css, open_blank_tab, open_tab, wait }
 import ./helpers {
-  at_full_bloom, at_pink_bud, expect_in_view, first_visit, is_in_view, open_spring, save_spring,
-  spring_after, text_of,
+  at_full_bloom, at_pink_bud, expect_in_view, expect_room_for, first_visit, is_in_view, open_spring,
+  save_spring, spring_after, text_of,
 }
 import ./rules/orchard { orchards }
 
@@ -61,7 +61,7 @@ test "on a phone held sideways, each dusk has both ways to play in view, whereve
     expect text_of(tab, ".tonight").contains("night {done + 1} of 3")
     expect is_in_view(tab, "h1", ".panel")
     expect_choices_in_view(tab)
-    tab.scroll_by(css(".panel"), 0.0, 1000.0)
+    tab.scroll_by(css(".nights"), 0.0, 1000.0)
     expect_choices_in_view(tab)
     last = tab.bounding_box(css(".nights button:last-child"))
     expect last.y >= 0.0 and last.y + last.height <= tab.bounding_box(css(".modes")).y
@@ -137,6 +137,7 @@ fn expect_orchards_in_view(tab: BrowserTab) {
 }
 
 test "a first visit with a touch screen has the choices, the goals and how to hold in view" {
+  set_time_limit(2m)
   (width, height) = each((360, 640), (360, 740), (375, 553))
   tab = first_visit(width, height)
   expect text_of(tab, ".modes button, .goals li")
@@ -215,10 +216,11 @@ fn expect_dusk_fits_phones(tab: BrowserTab) {
   for (width, height) in [(844, 390), (375, 553), (360, 640), (360, 740)] {
     tab.resize(width, height)
     wait(250ms)
-    expect_dusk_in_view(tab)
-    expect_in_view(tab, [if tab.is_visible(css(".tonight")) { ".tonight" } else { ".lead" }])
-    expect not tab.overflows_horizontally(css(".panel, .nights, .nights button, .modes button"))
-    if width == 360 { expect_orchards_in_view(tab) }
-    if height == 740 { expect_in_view(tab, ["h1", ".lead", ".story", "#forecast"]) }
+    var parts: List<Text> = [".modes", ".goals", ".buttons button"]
+    parts.push(if width == 360 { ".nights button" } else { chosen })
+    parts.push(if tab.is_visible(css(".tonight")) { ".tonight" } else { ".lead" })
+    if height == 740 { parts.push("h1, .lead, .story, #forecast") }
+    expect_room_for(tab, parts.join(", "))
+    expect not tab.overflows_horizontally(css(".panel, .scrolls, .nights, .panel button"))
   }
 }

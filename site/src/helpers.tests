@@ -1,5 +1,5 @@
 import json
-import test_tabs { BrowserTab, TestColor, css, open_blank_tab, open_tab, wait }
+import test_tabs { BoundingBox, BrowserTab, TestColor, css, open_blank_tab, open_tab, wait }
 import ./rules/night { Night }
 import ./rules/orchard { Orchard }
 import ./rules/spring { Spring }
@@ -141,7 +141,10 @@ pub fn is_icy(color: TestColor) -> Bool { color.b > 220 and color.b > color.r + 
 
 // Whether all of the element shows through the box that scrolls it.
 pub fn is_in_view(tab: BrowserTab, selector: Str, within: Str) -> Bool {
-  (box, frame) = (tab.bounding_box(css(selector)), tab.bounding_box(css(within)))
+  is_inside(tab.bounding_box(css(selector)), tab.bounding_box(css(within)))
+}
+
+fn is_inside(box: BoundingBox, frame: BoundingBox) -> Bool {
   box.x >= frame.x
     and box.y >= frame.y
     and box.x + box.width <= frame.x + frame.width
@@ -154,10 +157,28 @@ pub fn expect_in_view(tab: BrowserTab, selectors: [Str]) {
   for selector in selectors {
     box = tab.bounding_box(css(selector))
     (middle, level) = (box.width / 2.0, box.height / 2.0)
-    for (x, y) in [(middle, 1.0), (middle, box.height - 1.0), (1.0, level), (box.width - 1.0, level)] {
+    for (x, y) in [
+      (middle, 1.0),
+      (middle, box.height - 1.0),
+      (1.0, level),
+      (box.width - 1.0, level),
+    ] {
       tab.point_at(css(selector), x, y)
     }
 
     expect (selector, tab.bounding_box(css(selector))) == (selector, box)
+  }
+}
+
+// Pointing is slow, so a test of many layouts goes by the boxes. No two parts overlap, and each is
+// inside every box that might scroll it or cut it off.
+pub fn expect_room_for(tab: BrowserTab, parts: Str) {
+  boxes = tab.bounding_boxes(css(parts))
+  for i, box in boxes { expect boxes[..i].filter(other => other.overlaps(box)) == [] }
+  for frame in [".game", ".panel", ".scrolls", ".nights"] {
+    inner = css("{frame} :is({parts})")
+    if not tab.is_visible(inner) { continue }
+    room = tab.bounding_box(css(frame))
+    expect (frame, tab.bounding_boxes(inner).filter(box => not is_inside(box, room))) == (frame, [])
   }
 }
