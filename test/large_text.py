@@ -8,6 +8,9 @@ FROST = "Frost in the southeast! Hold as the fan comes round to it."
 
 # Each is a width, a height and whether there's a touch screen.
 SCREENS = [(1280, 720, False), (1366, 650, False), (360, 740, True), (844, 390, True)]
+MORE_SCREENS = [(360, 640, True), (375, 553, True), (768, 1024, True), (1024, 600, False),
+                (1280, 800, False), (1920, 1080, False)]
+TINY_SCREENS = [(320, 256, False), (320, 454, True), (568, 320, True), (640, 256, False)]
 
 
 def text_sizes(tab):
@@ -33,5 +36,42 @@ def check_the_frost_warning(browser):
         tab.expect_in_view(ESSENTIALS)
 
 
+def check_every_screen(tab):
+    for font_size in [16, 20, 24]:
+        for screen in SCREENS + MORE_SCREENS:
+            tab.set_device(*screen, font_size)
+            tab.expect_in_view(ESSENTIALS + READINGS)
+
+        # Here the readings may need a scroll, which mustn't move the advice or the buttons.
+        for screen in TINY_SCREENS:
+            tab.set_device(*screen, font_size)
+            for part in READINGS:
+                tab.expect_in_view(ESSENTIALS)
+                if font_size == 16:
+                    tab.run("part => document.querySelector(part).scrollIntoView()", part)
+                    tab.expect_in_view([part])
+
+    tab.set_device(360, 740)
+
+
+def check_long_and_short_messages(browser):
+    """A spring has a longer heading than a single night. The frost warning is the longest advice."""
+    with browser.first_visit(360, 740) as tab:
+        tab.click("Whole spring")
+        tab.click("Start the night")
+        for key_event, seconds, advice in [
+            ("keyUp", 0, "No frost near."),
+            ("keyUp", 9, "Frost is close"),
+            ("keyUp", 11, FROST),
+            ("keyDown", 0.25, "Warm air"),
+            ("keyDown", 1, "Nothing needs warming"),
+        ]:
+            tab.send("Input.dispatchKeyEvent", type=key_event, key=" ")
+            tab.wait(seconds)
+            assert tab.text("#advice").startswith(advice), tab.text("#advice")
+            check_every_screen(tab)
+
+
 with chromium.start() as browser:
     check_the_frost_warning(browser)
+    check_long_and_short_messages(browser)
