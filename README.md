@@ -25,6 +25,8 @@ At sunrise the harvest is mapped beside each tree's coldest moment. Point at a t
 - **Every dusk** shows the chosen orchard, both ways to play, the goals, the buttons, and a spring's night, frost point and blossoms left. That holds at 360×740, 360×640, 375×553 and 844×390, with a touch screen or without. All five orchards fit at 360×640, and the whole dusk at 360×740.
 - **Where the list of orchards doesn't fit, it scrolls,** and opens at the chosen one. It then has a scroll bar, and an arrow at each end that has more beyond it.
 - **On a short screen,** the opening words say only how to hold the fan, and a spring's night takes their place. A dusk that's 560 px high or less has no forecast.
+- **While a night runs, nothing covers the advice or the buttons.** With the browser's font size at up to 24 px, they're in view together with the clock and the three gauges' numbers, and the text is as large as was asked. The key to the colors and the forecast give way first.
+- **The limit** is a window that's 500 px high, or 320 px if it's at least 568 px wide. In a lower one the clock and the gauges may need a scroll, and the advice and the buttons stay in view down to 320×256, which is a zoom of 400%.
 
 ## The advice
 

@@ -26,13 +26,14 @@ body { background: var(--night); color: var(--ink) }
   padding: 0;
 }
 
+/* The panel's spacing is in pixels, so that larger text gets all the room that there is. */
 .panel {
+  --gap: 16px;
   grid-area: panel;
   display: flex;
   flex-direction: column;
-  --gap: 1rem;
   gap: var(--gap);
-  padding: 1.4rem;
+  padding: 22px;
   overflow-y: auto;
   border-right: 1px solid var(--line);
 }
@@ -76,9 +77,8 @@ h1 { font-size: 2rem; font-weight: 500; line-height: 1.05 }
 .tonight { font-style: normal }
 .tonight strong { display: block; color: var(--blossom) }
 
-/* The list is the first to give up room, down to a row and a half. */
 .choices { display: contents }
-.nights { display: grid; gap: 0.35rem; min-height: 4.8rem }
+.nights { display: grid; flex: none; gap: 0.35rem }
 .modes { margin-top: calc(0.35rem - var(--gap)) }
 .segmented { display: flex; width: auto; background: #ffffff12 }
 .segmented button { flex: auto; height: auto; min-height: 1.9rem; color: var(--dim) }
@@ -97,22 +97,11 @@ h1 { font-size: 2rem; font-weight: 500; line-height: 1.05 }
 .nights button:hover { background: #ffffff12 }
 .nights button[aria-pressed="true"] { border-color: var(--warm); background: #ffb0661f }
 
-/* The buttons stay in view when the rest of the panel has to scroll. */
-.buttons {
-  position: sticky;
-  bottom: 0;
-  display: flex;
-  gap: 0.5rem;
-  margin-top: auto;
-  border-radius: var(--radius);
-  background: var(--night);
-  box-shadow: 0 1rem 0 1.4rem var(--night);
-}
-
-.buttons button { height: 3.25rem; font-size: 1.05rem }
-.buttons .icon { flex: none; width: 2.75rem; color: var(--ink) }
+.buttons { display: flex; gap: 8px; margin-top: auto }
+.buttons button { height: auto; min-height: 52px; font-size: 1.05rem; line-height: 1.2; white-space: normal }
+.buttons .icon { flex: none; width: 44px; min-width: 0; color: var(--ink) }
 .buttons > .primary, .hold { flex: 1 }
-.hold button { width: 100%; padding-inline: 0.3rem }
+.hold button { width: 100%; padding-inline: 4px }
 .hold button[aria-pressed="true"] { background: #ffe0b0; color: #2b1600; box-shadow: 0 0 2rem #ffb066aa }
 
 /* A long press mustn't scroll, select or open a menu. */
@@ -150,10 +139,11 @@ dialog.pause button { height: 2.6rem }
 .stars .earned { color: #ffd166 }
 .stars .earned svg { fill: currentColor }
 
-.at-dusk .buttons { position: static; flex-wrap: wrap; box-shadow: none }
-#start, #start-over { padding-inline: 0.2rem; line-height: 1.2; white-space: normal }
+.at-dusk h1 { margin: 0 }
+.at-dusk .buttons { flex-wrap: wrap }
+#start, #start-over { padding-inline: 3px }
 #start-over { width: 5.6rem; font-size: 0.8rem }
-.goals { display: flex; flex: 0 0 100%; justify-content: space-between; margin: 0; padding: 0; container-type: inline-size }
+.goals { display: flex; flex: 0 0 100%; flex-wrap: wrap; justify-content: space-between; margin: 0; padding: 0; container-type: inline-size }
 .goals li { display: flex; align-items: center; gap: 0.25rem; margin: 0 }
 .goals .stars > :not(.earned) { display: none }
 @container (max-width: 18rem) { .goals .unit { display: none } }
@@ -267,7 +257,7 @@ dialog.pause button { height: 2.6rem }
   flex: none;
   min-height: 4.4em;
   margin-top: auto;
-  padding: 0.5em 0.9em;
+  padding: 8px 13px;
   border-radius: var(--radius);
   background: #ffffff0d;
   font-size: 1rem;
@@ -276,7 +266,7 @@ dialog.pause button { height: 2.6rem }
 
 #advice.urgent { background: #7cc6ff2e; color: #d9f0ff }
 #advice.warm { background: #ffb06629; color: #ffdcb8 }
-#advice + .buttons { margin-top: 0; box-shadow: none }
+#advice + .buttons { margin-top: 0 }
 
 .legend { display: grid; grid-template-columns: 1fr 1fr; gap: 0.3rem; margin: 0; padding: 0; color: var(--dim) }
 .legend li { display: flex; align-items: center; gap: 0.5rem; margin: 0 }
@@ -286,60 +276,75 @@ dialog.pause button { height: 2.6rem }
 .dying { --tone: #7cc6ff }
 .dead { --tone: #6b4a3a }
 
-@media (max-height: 700px) {
-  .panel { --gap: 0.7rem; padding: 1rem }
+/* What gives way goes by ems, which grow with the browser's font size. The size of the text goes by
+   pixels, so that asking for larger text never selects a smaller one. */
+@media (max-height: 43.75em) {
+  .panel { --gap: 11px; padding: 16px }
   .legend { display: none }
   .nights button { height: 2.1rem }
   .at-dusk .chart { display: none }
 }
 
 /* A phone, held either way, has room for just a row of gauges. */
+@media (max-height: 35em), (max-aspect-ratio: 1), (max-width: 560px) {
+  .panel { --gap: 9.6px; padding: 12.8px 16px }
+  .legend { display: none }
+  .gauges { grid-template-columns: auto auto auto; gap: 12px }
+  .gauges > div { grid-template: 1fr auto auto / 1fr; gap: 0 }
+  .gauges dt { flex-wrap: wrap; gap: 0 0.3rem }
+  #advice { min-height: 3.5em; padding-block: 4px }
+  #forecast .plot { height: 3.2rem }
+  .score { display: flex; flex-wrap: wrap; align-items: center; justify-content: space-between }
+  .verdict { gap: 0 }
+
+  /* The list is the first to give up room, down to a row and a half. */
+  .nights { flex: 0 1 auto; min-height: 4.8rem }
+}
+
 @media (max-height: 560px), (max-aspect-ratio: 1), (max-width: 560px) {
-  .panel { --gap: 0.6rem; padding: 0.8rem 1rem }
+  h1 { font-size: 1.55rem }
+  .place, #clock, .gauges dd { font-size: 1.2rem }
+  .gauges dt { font-size: 0.78rem }
+  #advice { font-size: 0.9rem }
+  :is(#peaches, #blossoms-left) strong { font-size: 2.3rem }
 
   /* The look enlarges text for a touch screen, and the dusk has no room for that. */
   .at-dusk .panel, .nights button, .modes button { font-size: 0.875rem }
-  h1 { font-size: 1.55rem }
-  .at-dusk h1 { margin: 0 }
-  .place, #clock { font-size: 1.2rem }
-  .legend { display: none }
-  .gauges { grid-template-columns: auto auto auto; gap: 0.8rem }
-  .gauges > div { grid-template-columns: 1fr; gap: 0; align-content: space-between }
-  .gauges dt { flex-wrap: wrap; gap: 0 0.3rem; font-size: 0.78rem }
-  .gauges dd { font-size: 1.2rem }
-  #advice { min-height: 3.5em; padding-block: 0.3em; font-size: 0.9rem }
-  #forecast .plot { height: 3.2rem }
-  .score { display: flex; flex-wrap: wrap; align-items: center; justify-content: space-between }
-  :is(#peaches, #blossoms-left) strong { font-size: 2.3rem }
-  .verdict { gap: 0 }
 }
 
-@media (max-height: 700px) and (max-aspect-ratio: 1), (max-height: 380px) {
+@media (max-height: 43.75em) and (max-aspect-ratio: 1), (max-height: 23.75em) {
   .gauges + #forecast { display: none }
   .at-dusk .nights button { height: 2.2rem }
 }
 
 /* A short screen's dusk says just how to hold, and a spring's has its night in place of that. */
-@media (max-height: 700px) and (max-aspect-ratio: 1), (max-height: 560px) {
-  .at-dusk .panel { --gap: 0.4rem; padding-block: 0.6rem }
+@media (max-height: 43.75em) and (max-aspect-ratio: 1), (max-height: 35em) {
+  .panel { --gap: 6px; padding-block: 10px }
   .at-dusk h1 { font-size: 1.2rem }
   .at-dusk #forecast figcaption { margin: 0 }
-  .lead, .story { line-height: 1.3 }
+  .lead, .story, .gauges dt { line-height: 1.3 }
   .story { min-height: 2.6em }
   .lead span, .panel:has(.tonight) .lead { display: none }
 }
 
-@media (max-height: 560px) {
+@media (max-height: 35em) {
   .at-dusk #forecast { display: none }
 }
 
+/* The panel takes what it needs, up to a share of the window. In a tiny one, its buttons and the
+   advice come before the orchard. */
 @media (max-aspect-ratio: 1), (max-width: 560px) {
   .game { grid-template: "stage" minmax(0, 1fr) "panel" auto / minmax(0, 1fr); height: 100dvh }
-  .panel { max-height: 56dvh; border-right: none; border-top: 1px solid var(--line) }
-  .at-dusk .panel { max-height: max(70dvh, 100dvh - 180px) }
+  .panel { max-height: min(max(9rem, var(--share, 75dvh)), 100dvh); border-right: none; border-top: 1px solid var(--line) }
+  .at-ripening, .at-morning { --share: 56dvh }
   .nights button { height: 2.4rem; padding-inline: 0.55rem; gap: 0.2rem }
   .report { padding-inline: 0.6rem }
   .at-dusk .chart { display: none }
+}
+
+/* The longest advice has its three lines kept for it, or each message would resize the orchard. */
+@media (max-width: 17em) {
+  #advice { min-height: 4.5em }
 }
 
 /* Five orchards in two columns leave one place free, and the panel has no other room. */

@@ -8,9 +8,9 @@ FROST = "Frost in the southeast! Hold as the fan comes round to it."
 
 # Each is a width, a height and whether there's a touch screen.
 SCREENS = [(1280, 720, False), (1366, 650, False), (360, 740, True), (844, 390, True)]
-MORE_SCREENS = [(360, 640, True), (375, 553, True), (768, 1024, True), (1024, 600, False),
-                (1280, 800, False), (1920, 1080, False)]
-TINY_SCREENS = [(320, 256, False), (320, 454, True), (568, 320, True), (640, 256, False)]
+MORE_SCREENS = [(320, 500, True), (568, 320, True), (360, 640, True), (375, 553, True),
+                (768, 1024, True), (1024, 600, False), (1280, 800, False), (1920, 1080, False)]
+TINY_SCREENS = [(320, 256, False), (320, 454, True), (640, 256, False)]
 
 
 def text_sizes(tab):
@@ -72,6 +72,21 @@ def check_long_and_short_messages(browser):
             check_every_screen(tab)
 
 
+def check_the_dusk(browser):
+    """Whatever has to scroll has a bar that says so, and the night can always be started."""
+    scroll_bars = """() => [...document.querySelectorAll(".panel, .panel div")]
+      .filter(box => getComputedStyle(box).overflowY == "auto" && box.scrollHeight > box.clientHeight)
+      .map(box => box.offsetWidth - box.clientWidth)"""
+    with browser.first_visit(844, 390, touch=True) as tab:
+        assert tab.run(scroll_bars) == [6]
+        for font_size in [16, 20, 24]:
+            for screen in SCREENS + MORE_SCREENS + TINY_SCREENS:
+                tab.set_device(*screen, font_size)
+                tab.expect_in_view([".goals", "#start", "[aria-label=Sound]"])
+                assert set(tab.run(scroll_bars)) <= {6}, tab.device
+
+
 with chromium.start() as browser:
+    check_the_dusk(browser)
     check_the_frost_warning(browser)
     check_long_and_short_messages(browser)

@@ -224,3 +224,9 @@ fn expect_dusk_fits_phones(tab: BrowserTab) {
     expect not tab.overflows_horizontally(css(".panel, .scrolls, .nights, .panel button"))
   }
 }
+
+test "a laptop's dusk has all five orchards in view, whatever becomes of the forecast" {
+  (width, height) = each((1280, 800), (1280, 720), (1366, 650))
+  tab = first_visit(width, height, has_touch: false)
+  expect_room_for(tab, "h1, .lead, .nights button, .modes, .story, .goals, .buttons button")
+}

@@ -10,13 +10,23 @@ import ./words
 // The player may still be pressing where the fan's button was, so the focus goes to the heading,
 // and the buttons wait until it's full day.
 pub view Sunrise() {
-  <h1 class="place" tabindex="-1" autofocus>"Sunrise at {game.night.orchard.name}"</h1>
+  <div class="scrolls">
+    <h1 class="place" tabindex="-1" autofocus>"Sunrise at {game.night.orchard.name}"</h1>
+    if not game.does_count {
+      <Uncounted/>
+    } else if game.peaches is some(peaches) {
+      <Peaches peaches={peaches}/>
+    } else if game.night.growth is some(growth) {
+      <Blossoms growth={growth}/>
+    }
+  </div>
+  if game.phase != :morning { return }
   if not game.does_count {
-    <Uncounted/>
-  } else if game.peaches is some(peaches) {
-    <Peaches peaches={peaches}/>
-  } else if game.night.growth is some(growth) {
-    <Blossoms growth={growth}/>
+    <Onward label="Go to {springs.of(game.night.orchard.name).growth().title}"/>
+  } else if game.mode == :one_night {
+    <Choices orchard={game.night.orchard}/>
+  } else {
+    <Onward label={if game.peaches is none { "Next night" } else { "Another spring" }}/>
   }
 }
 
@@ -42,11 +52,6 @@ view Peaches(peaches: Int) {
       <p>"Your {best_title} here is {best.with_commas()}."</p>
     }
   </div>
-  if game.mode == :whole_spring {
-    <Onward label="Another spring"/>
-  } else if game.phase == :morning {
-    <Choices orchard={orchard}/>
-  }
 }
 
 view Blossoms(growth: Growth) {
@@ -62,7 +67,6 @@ view Blossoms(growth: Growth) {
       "{lost.with_commas()} {if lost == 1 { "was" } else { "were" }} lost in {words.night_title(growth)}."
     </p>
   </div>
-  <Onward label="Next night"/>
 }
 
 view Uncounted() {
@@ -75,16 +79,13 @@ view Uncounted() {
     "It's now at {words.night_title(@saved.growth())}, "
     "with {@saved.blossoms().with_noun("blossom", "blossoms")}."
   </p>
-  <Onward label="Go to {@saved.growth().title}"/>
 }
 
 // The only way on from a spring's sunrise is to the dusk that's saved.
 view Onward(label: Str) {
-  if game.phase == :morning {
-    <div class="buttons">
-      <button class="primary" on.click={game.go_to_dusk()}>{label}</button>
-    </div>
-  }
+  <div class="buttons">
+    <button class="primary" on.click={game.go_to_dusk()}>{label}</button>
+  </div>
 }
 
 view Choices(orchard: Orchard) {

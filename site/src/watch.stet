@@ -12,16 +12,18 @@ import ./words
 pub view Watch() {
   live advice = game.notice.advice
 
-  <header>
-    <h1 class="place">
-      {game.night.orchard.name}
-      if game.night.growth is some(growth) { " " <small>{growth.title}</small> }
-    </h1>
-    <p id="clock">{words.clock(game.night.tick())}</p>
-  </header>
-  <Gauges/>
-  <Forecast weather={game.night.weather} tick={game.night.tick()}/>
-  <Legend/>
+  <div class="scrolls">
+    <header>
+      <h1 class="place">
+        {game.night.orchard.name}
+        if game.night.growth is some(growth) { " " <small>{growth.title}</small> }
+      </h1>
+      <p id="clock">{words.clock(game.night.tick())}</p>
+    </header>
+    <Gauges/>
+    <Forecast weather={game.night.weather} tick={game.night.tick()}/>
+    <Legend/>
+  </div>
   <p id="advice" role="status" class.urgent={@advice is :frost(_)} class.warm={@advice is :warming}>
     {say(@advice)}
   </p>
