@@ -73,6 +73,12 @@ class Tab:
         root_size = "() => getComputedStyle(document.documentElement).fontSize"
         wait_until(lambda: self.run(root_size) == f"{font_size}px")
 
+    def picture(self):
+        """The window as a PNG in base64, once anything that's fading in has done so."""
+        self.wait(0)
+        self.run("() => document.getAnimations().forEach(animation => animation.finish())")
+        return self.send("Page.captureScreenshot")["data"]
+
     def expect_in_view(self, selectors):
         hidden = self.run(OUT_OF_VIEW, selectors)
         assert not hidden, f"{hidden} not in view in {self.device}"
@@ -102,14 +108,14 @@ class Browser:
                 return message["result"]
 
     @contextlib.contextmanager
-    def first_visit(self, width, height, **device):
+    def first_visit(self, width, height, script="", **device):
         context = self.send("Target.createBrowserContext")
         target = self.send("Target.createTarget", url="about:blank", **context)
         session = self.send("Target.attachToTarget", flatten=True, **target)["sessionId"]
         tab = Tab(functools.partial(self.send, session=session))
         tab.send("Page.enable")
         tab.send("Emulation.setFocusEmulationEnabled", enabled=True)
-        tab.send("Page.addScriptToEvaluateOnNewDocument", source=STOPPED_CLOCK)
+        tab.send("Page.addScriptToEvaluateOnNewDocument", source=STOPPED_CLOCK + script)
         tab.set_device(width, height, **device)
         tab.send("Page.navigate", url=self.address)
         wait_until(lambda: tab.run('() => document.querySelector("#scene")?.hasAttribute("width")'))
