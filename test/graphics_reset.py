@@ -1,5 +1,7 @@
 #!/usr/bin/env python3
 """After the browser's graphics are reset, the page looks just as it did before."""
+import random
+
 from support import chromium
 
 # These have a GPU draw the canvases, though it's one in software.
@@ -31,11 +33,31 @@ def restart_the_gpu(browser, tab):
     chromium.wait_until(lambda: tab.run("() => isBack && [...pens].every(pen => !pen.isContextLost())"))
 
 
-def expect_no_trace(tab, when, mishap):
+def lose_canvases(tab, generator):
+    """A browser gives each canvas back in its own time, and may have taken only some. This takes
+    them as the standard says: a lost one is blank and ignores its pen, which comes back as new."""
+    lose = """(numbers, is_lost) => numbers.map(number => [...pens][number]).forEach(pen => {
+      pen.reset()
+      for (const method of ["fill", "fillRect", "fillText", "stroke", "drawImage", "putImageData"]) {
+        if (is_lost) pen[method] = () => {}; else delete pen[method]
+      }
+      pen.canvas.dispatchEvent(new Event(is_lost ? "contextlost" : "contextrestored"))
+    })"""
+    numbers = range(tab.run("() => pens.size"))
+    some = [number for number in numbers if generator.random() < 0.7]
+    generator.shuffle(some)
+    tab.run(lose, some, True)
+    for turn in range(3):
+        tab.wait(0)
+        tab.run(lose, some[turn::3], False)
+
+
+def expect_no_trace(tab, when, mishap, times):
     """The game's clock is stopped, so not one pixel should differ."""
     before = tab.picture()
-    mishap()
-    assert tab.picture() == before, f"the picture has changed {when}"
+    for _ in range(times):
+        mishap(tab)
+        assert tab.picture() == before, f"the picture has changed {when}"
 
 
 def pass_time(tab, seconds):
@@ -47,20 +69,24 @@ def pass_time(tab, seconds):
     tab.wait(1)
 
 
-def check_a_night(browser, mishap):
+def check_a_night(browser, mishap, times):
     with browser.first_visit(1000, 600, script=KEEP_PENS) as tab:
         tab.wait(1)
-        expect_no_trace(tab, "at dusk", lambda: mishap(tab))
+        expect_no_trace(tab, "at dusk", mishap, times)
         tab.click("Start the night")
         pass_time(tab, 40)
         tab.click("Pause")
         assert tab.text("#clock") == "2:26 am"
-        expect_no_trace(tab, "in a pause", lambda: mishap(tab))
+        expect_no_trace(tab, "in a pause", mishap, times)
         tab.click("Resume")
         pass_time(tab, 38)
         assert tab.text("#peaches") == "1,614 peaches" and tab.text("#cold-map")
-        expect_no_trace(tab, "in the report", lambda: mishap(tab))
+        expect_no_trace(tab, "in the report", mishap, times)
 
+
+with chromium.start() as browser:
+    generator = random.Random(1)
+    check_a_night(browser, lambda tab: lose_canvases(tab, generator), times=8)
 
 with chromium.start(*WITH_A_GPU) as browser:
-    check_a_night(browser, lambda tab: restart_the_gpu(browser, tab))
+    check_a_night(browser, lambda tab: restart_the_gpu(browser, tab), times=1)
