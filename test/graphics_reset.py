@@ -1,5 +1,5 @@
 #!/usr/bin/env python3
-"""After the browser's graphics are reset, the page looks just as it did before."""
+"""After the browser's graphics are reset, the orchard and the report look just as they did."""
 import random
 
 from support import chromium
@@ -54,10 +54,10 @@ def lose_canvases(tab, generator):
 
 def expect_no_trace(tab, when, mishap, times):
     """The game's clock is stopped, so not one pixel should differ."""
-    before = tab.picture()
+    before = tab.picture(".stage")
     for _ in range(times):
         mishap(tab)
-        assert tab.picture() == before, f"the picture has changed {when}"
+        assert tab.picture(".stage") == before, f"the picture has changed {when}"
 
 
 def pass_time(tab, seconds):

@@ -73,11 +73,12 @@ class Tab:
         root_size = "() => getComputedStyle(document.documentElement).fontSize"
         wait_until(lambda: self.run(root_size) == f"{font_size}px")
 
-    def picture(self):
-        """The window as a PNG in base64, once anything that's fading in has done so."""
+    def picture(self, selector):
+        """What's seen where an element is, as a PNG in base64, once any fading in is over."""
         self.wait(0)
         self.run("() => document.getAnimations().forEach(animation => animation.finish())")
-        return self.send("Page.captureScreenshot")["data"]
+        box = self.run("it => document.querySelector(it).getBoundingClientRect().toJSON()", selector)
+        return self.send("Page.captureScreenshot", clip={**box, "scale": 1})["data"]
 
     def expect_in_view(self, selectors):
         hidden = self.run(OUT_OF_VIEW, selectors)

@@ -36,7 +36,7 @@ fn thickness(spot: Point) -> F64 {
   (0.72 + 0.2 * bands) * (1.0 - ease(distance, 6.0, rim + 0.3))
 }
 
-pub fn Blanket.update(self, temperatures: [F64]) {
+pub fn Blanket.update(edit self, temperatures: [F64]) {
   @picture.paint(i => along(by_temperature, @probes[i].read(temperatures)).faded(@veil[i]))
 }
 
@@ -54,7 +54,7 @@ pub fn Blanket.draw(
     (camera.overhead(Point { x: -rim, y: -rim }), camera.overhead(Point { x: rim, y: rim }))
   pen.global_alpha = opacity
   pen.global_composite_operation = :screen
-  pen.draw_image(@picture.image, from.x, from.y, to.x - from.x, to.y - from.y)
+  @picture.draw(pen, from, to)
   pen.global_composite_operation = :source_over
 
   // The outline stays, to show how much has gone.

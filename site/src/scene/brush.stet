@@ -45,17 +45,10 @@ pub fn glow(pen: Pen, at: Point, radius: F64, color: Color) {
   pen.fill_rect(at.x - radius, at.y - radius, 2.0 * radius, 2.0 * radius)
 }
 
-// A picture that's worked out pixel by pixel, and then stretched onto the canvas.
-pub type Raster { pub readonly image: OffscreenCanvas, width: Int, height: Int }
-
-pub fn Raster.new(width: Int, height: Int) -> Raster {
-  Raster { image: OffscreenCanvas(width, height), width, height }
-}
-
 // `color_of` is given each pixel's number, counting along the rows.
-pub fn Raster.paint(self, color_of: fn(Int) -> Color) {
-  var bytes = List.filled(4 * @width * @height, u8(0))
-  for pixel in 0..@width * @height {
+pub fn pixels(width: Int, height: Int, color_of: fn(Int) -> Color) -> ImageData {
+  var bytes = List.filled(4 * width * height, u8(0))
+  for pixel in 0..width * height {
     color = color_of(pixel)
     bytes[4 * pixel] = byte(color.red)
     bytes[4 * pixel + 1] = byte(color.green)
@@ -63,6 +56,32 @@ pub fn Raster.paint(self, color_of: fn(Int) -> Color) {
     bytes[4 * pixel + 3] = byte(color.alpha * 255.0)
   }
 
-  pen = @image.get_context("2d") else return
-  pen.put_image_data(ImageData(bytes, @width, @height), 0, 0)
+  ImageData(bytes, width, height)
+}
+
+// A picture that's worked out pixel by pixel, and then stretched onto the canvas. It keeps the
+// pixels, since a reset of the browser's graphics wipes its own canvas.
+pub type Raster { canvas: OffscreenCanvas, pixels: ImageData }
+
+pub fn Raster.new(width: Int, height: Int) -> Raster {
+  Raster { canvas: OffscreenCanvas(width, height), pixels: ImageData(width, height) }
+}
+
+pub fn Raster.paint(edit self, color_of: fn(Int) -> Color) {
+  @pixels = pixels(@canvas.width, @canvas.height, color_of)
+  @put_pixels()
+}
+
+fn Raster.put_pixels(self) {
+  pen = @canvas.get_context("2d") else return
+  pen.put_image_data(@pixels, 0, 0)
+  pen.line_cap = :round
+}
+
+// A canvas that was wiped has a pen that's as new, which has lost its round cap.
+pub fn Raster.is_wiped(self) -> Bool { @canvas.get_context("2d")?.line_cap != :round }
+
+pub fn Raster.draw(self, pen: Pen, from: Point, to: Point) {
+  if @is_wiped() { @put_pixels() }
+  pen.draw_image(@canvas, from.x, from.y, to.x - from.x, to.y - from.y)
 }

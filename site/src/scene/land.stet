@@ -35,7 +35,7 @@ const grass_by_height = [(-3.5, hex(0x3c7350)), (-1.0, hex(0x6b9c52)), (1.5, hex
 
 pub fn paint_grass(orchard: Orchard) -> Raster {
   patches = survey(orchard, grass_columns, grass_rows)
-  grass = Raster(grass_columns, grass_rows)
+  var grass = Raster(grass_columns, grass_rows)
   grass.paint(pixel => {
     (west, north) = (patches[max(pixel - 1, 0)], patches[max(pixel - grass_columns, 0)])
     grass_color(patches[pixel], west, north, scatter(pixel / 2, 7))
@@ -68,7 +68,7 @@ pub fn contour(patch: Patch, west: Patch, north: Patch) -> F64 {
 pub fn lay(pen: Pen, camera: Camera, picture: Raster) {
   (from, to) =
     (camera.place(-half_width, -half_height, 0.0), camera.place(half_width, half_height, 0.0))
-  pen.draw_image(picture.image, from.x, from.y, to.x - from.x, to.y - from.y)
+  picture.draw(pen, from, to)
 }
 
 // The rim, clockwise between two bearings.

@@ -35,7 +35,7 @@ pub fn Mist.new(orchard: Orchard) -> Mist {
   Mist { probes, grain, picture: Raster(columns, rows) }
 }
 
-pub fn Mist.update(self, temperatures: [F64], frost_point: F64) {
+pub fn Mist.update(edit self, temperatures: [F64], frost_point: F64) {
   first_stop = frost_point - 2.0
   @picture.paint(pixel => {
     shade =

@@ -110,6 +110,8 @@ fn Scene.draw_backdrop(edit self, pen: Pen, camera: Camera, progress: F64, dayli
     density: camera.density,
   }
 
+  // The grass may come back after the backdrop, which was then painted without it.
+  if @grass.is_wiped() { @backdrop.forget() }
   @backdrop.draw(pen, area, (camera, progress, daylight), back => {
     sky.draw(back, camera, progress, daylight)
     land.draw_bank(back, camera, @orchard, daylight)
