@@ -382,3 +382,32 @@ dialog.pause button { height: 2.6rem }
   .ledger :is(col, th) { width: auto !important }
   .ledger :is(th, td) { padding-inline: 0 0.5rem }
 }
+
+/* A high-contrast theme takes over most colors and drops gradients. But it leaves those of a chart,
+   and the look keeps those of a pressed button, so here they're given the theme's own. */
+@media (forced-colors: active) {
+  .game { --ink: CanvasText; --dim: CanvasText; --line: CanvasText }
+  .game button[aria-pressed="true"] { border-color: Highlight !important; background: Highlight !important; outline-color: CanvasText; box-shadow: none }
+  .game [aria-pressed="true"], .game [aria-pressed="true"] * { color: HighlightText !important }
+  #advice { outline: 1px solid; outline-offset: -1px }
+  #advice.urgent { outline: 3px solid Highlight; outline-offset: -3px }
+
+  .bar, .dot, .map, :is(.key, .legend) li::before { forced-color-adjust: none }
+  .bar { height: 7px; background: Canvas; outline: 1px solid CanvasText; --tone: Highlight }
+  .bar .goal { inset-block: -5px; background: CanvasText; box-shadow: 0 0 0 2px Canvas }
+  .legend li::before { outline: 1px solid CanvasText }
+  :is(.scrolls, .nights)::-webkit-scrollbar-thumb { background: CanvasText }
+
+  .report:not(.clear) { background: Canvas }
+  .report.clear > header { background: Canvas }
+  .map { --ink: #fff; --dim: #fff; border-radius: var(--radius); background: var(--night) }
+  .plot line { stroke-opacity: 0.3 }
+  .dot { background: CanvasText }
+  .actual { --tone: CanvasText }
+  .alone { --tone: LinkText }
+  .plot polyline.alone { stroke-width: 5; stroke-dasharray: 5 5 }
+  .key .alone::before { height: 5px; background: linear-gradient(90deg, var(--tone) 35%, Canvas 0 65%, var(--tone) 0) }
+  .held { --tone: color-mix(in srgb, Highlight 25%, transparent) }
+  .plot .held { stroke: Highlight; vector-effect: non-scaling-stroke }
+  .key .held::before { outline: 1px solid Highlight }
+}

@@ -60,26 +60,17 @@ def expect_no_trace(tab, when, mishap, times):
         assert tab.picture(".stage") == before, f"the picture has changed {when}"
 
 
-def pass_time(tab, seconds):
-    """The GPU is slow, so only the last second is drawn."""
-    show = 'display => document.querySelector("#scene").style.display = display'
-    tab.run(show, "none")
-    tab.wait(seconds - 1)
-    tab.run(show, "")
-    tab.wait(1)
-
-
 def check_a_night(browser, mishap, times):
     with browser.first_visit(1000, 600, script=KEEP_PENS) as tab:
         tab.wait(1)
         expect_no_trace(tab, "at dusk", mishap, times)
         tab.click("Start the night")
-        pass_time(tab, 40)
+        tab.skip(40)
         tab.click("Pause")
         assert tab.text("#clock") == "2:26 am"
         expect_no_trace(tab, "in a pause", mishap, times)
         tab.click("Resume")
-        pass_time(tab, 38)
+        tab.skip(38)
         assert tab.text("#peaches") == "1,614 peaches" and tab.text("#cold-map")
         expect_no_trace(tab, "in the report", mishap, times)
 

@@ -56,6 +56,14 @@ class Tab:
     def wait(self, seconds):
         self.run("seconds => passTime(seconds)", seconds)
 
+    def skip(self, seconds):
+        """This is a quicker wait, in which only the last second of the orchard is drawn."""
+        show = 'display => document.querySelector("#scene").style.display = display'
+        self.run(show, "none")
+        self.wait(seconds - 1)
+        self.run(show, "")
+        self.wait(1)
+
     def text(self, selector):
         return self.run("selector => document.querySelector(selector)?.textContent", selector)
 
