@@ -1,7 +1,7 @@
 import test_tabs { BrowserTab, css, open_tab, wait }
 import ./helpers {
-  camera_of, color_at, count_in_crown, is_icy, is_pink, open_spring, save_spring, spring_after,
-  start_night, text_of,
+  camera_of, color_at, count_in_crown, expect_in_view, expect_room_for, first_visit, is_icy,
+  is_pink, open_spring, play_night, save_spring, spring_after, start_night, text_of,
 }
 import ./rules/grid
 import ./rules/orchard { orchards }
@@ -115,4 +115,38 @@ test "the frost on the ground, the blue blossoms and the gauges follow a spring'
   }
 
   expect frosted.has(true) and (done == 2 or frosted.has(false))
+}
+
+const notice = "[role=alert]"
+
+const night_parts: List<Text> = [
+  "#advice", ".gauges", "#hold", "[aria-label=Pause]", "[aria-label=Sound]",
+]
+
+// A tap can go through a notice, so its box is compared too.
+fn expect_clear_of_notice(tab: BrowserTab, parts: [Text]) {
+  expect tab.has_text(css(notice), "Your changes couldn't be saved on this device.")
+  expect_room_for(tab, "{notice}, {parts.join(", ")}")
+  expect_in_view(tab, ["{notice} button"])
+}
+
+test "the notice that nothing could be saved stays, and covers none of a phone's buttons" {
+  set_time_limit(10m)
+  tab = first_visit(360, 740)
+  tab.tap("Whole spring")
+  tab.set_storage_full(true)
+  play_night(tab)
+  expect text_of(tab, "#blossoms-left") == "1,870 blossoms left"
+  expect_clear_of_notice(tab, [".panel button"])
+  tab.tap("Next night")
+  expect_clear_of_notice(tab, ["#start"])
+  tab.tap("Start the night")
+  wait(25s)
+  expect_clear_of_notice(tab, night_parts)
+  tab.tap("Dismiss")
+  expect not tab.is_visible(css(notice))
+  wait(53s)
+  tab.tap("Next night")
+  play_night(tab)
+  expect text_of(tab, "#peaches") == "1,520 peaches"
 }
