@@ -150,3 +150,33 @@ test "the notice that nothing could be saved stays, and covers none of a phone's
   play_night(tab)
   expect text_of(tab, "#peaches") == "1,520 peaches"
 }
+
+fn expect_clear_on_every_screen(tab: BrowserTab, parts: [Text]) {
+  for (width, height) in [(1280, 720), (844, 390), (375, 553), (360, 640), (360, 740)] {
+    tab.resize(width, height)
+    wait(250ms)
+    expect_clear_of_notice(tab, parts)
+  }
+}
+
+// Switching the sound is a save that can fail at any time.
+test "a notice covers no button, gauge or advice, whenever it comes and on any screen" {
+  set_time_limit(6m)
+  tab = first_visit(360, 740, has_touch: each(true, false))
+  tab.set_storage_full(true)
+  tab.click("Sound")
+  expect_clear_on_every_screen(tab, ["#scene", ".nights [aria-pressed=true]", ".modes", ".buttons"])
+  tab.click("Start the night")
+  expect_clear_on_every_screen(tab, night_parts)
+  tab.click("Dismiss")
+  tab.click("Pause")
+  tab.press("m")
+  expect_clear_on_every_screen(tab, ["dialog > button"])
+  tab.click("Resume")
+  expect_clear_on_every_screen(tab, night_parts)
+  tab.resize(320, 256)
+  expect_clear_of_notice(tab, ["#advice", ".buttons"])
+  tab.click("Dismiss")
+  wait(78s)
+  expect_clear_on_every_screen(tab, [".report", ".buttons"])
+}
