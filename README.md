@@ -29,6 +29,7 @@ At sunrise the harvest is mapped beside each tree's coldest moment. Point at a t
 - **The limit** is a window that's 500 px high, or 320 px if it's at least 568 px wide. In a lower one the clock and the gauges may need a scroll, and the advice and the buttons stay in view down to 320×256, which is a zoom of 400%.
 - **After the browser's graphics are reset,** the orchard and the land under the maps are drawn as before, as soon as the browser gives the canvases back. That goes for a pause too.
 - **In a high-contrast theme,** light or dark, what's chosen and the gauges' bars have the theme's highlight, and the report has its background. The line for "Had you never held" is dashed. The orchard, the maps and the key to the blossoms keep their own colors.
+- **The notice that nothing could be saved** has a strip of its own above the orchard, and stays until it's dismissed. One that comes in a pause is in the pause menu until the night goes on.
 
 ## The advice
 

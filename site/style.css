@@ -19,7 +19,8 @@ body { background: var(--night); color: var(--ink) }
 /* The panel is beside the orchard on a wide screen, and below it on a tall one. */
 .game {
   display: grid;
-  grid-template: "panel stage" 100dvh / clamp(17rem, 27vw, 23rem) minmax(0, 1fr);
+  grid-template: "panel notices" auto "panel stage" minmax(0, 1fr) / clamp(17rem, 27vw, 23rem) minmax(0, 1fr);
+  height: 100dvh;
   background: var(--night);
   max-width: none;
   margin: 0;
@@ -63,6 +64,23 @@ body { background: var(--night); color: var(--ink) }
 
 :is(.scrolls, .nights)::-webkit-scrollbar { width: 6px; height: 6px }
 :is(.scrolls, .nights)::-webkit-scrollbar-thumb { border-radius: 3px; background: var(--dim) }
+
+/* A notice takes its room from the orchard, so that it covers nothing. */
+.game > .notices { grid-area: notices; overflow-y: auto; container-type: inline-size }
+
+.notices [role] {
+  display: flex;
+  align-items: center;
+  justify-content: space-between;
+  gap: 6px 12px;
+  padding: 6px 16px;
+  background: #3b2a33;
+  line-height: 1.25;
+  text-align: start;
+}
+
+.notices button { flex: none; border: 1px solid var(--line); background: #ffffff12 }
+@container (max-width: 13rem) { .notices [role] { flex-wrap: wrap } }
 
 .stage { grid-area: stage; position: relative; min-height: 0 }
 
@@ -334,7 +352,7 @@ dialog.pause button { height: 2.6rem }
 /* The panel takes what it needs, up to a share of the window. In a tiny one, its buttons and the
    advice come before the orchard. */
 @media (max-aspect-ratio: 1), (max-width: 560px) {
-  .game { grid-template: "stage" minmax(0, 1fr) "panel" auto / minmax(0, 1fr); height: 100dvh }
+  .game { grid-template: "notices" auto "stage" minmax(0, 1fr) "panel" max-content / minmax(0, 1fr) }
   .panel { max-height: min(max(9rem, var(--share, 75dvh)), 100dvh); border-right: none; border-top: 1px solid var(--line) }
   .at-ripening, .at-morning { --share: 56dvh }
   .nights button { height: 2.4rem; padding-inline: 0.55rem; gap: 0.2rem }

@@ -1,3 +1,4 @@
+import notices { Notices }
 import widgets/dialog
 import ./controls { HoldArea, PauseMenu }
 import ./dusk { Dusk }
@@ -20,6 +21,7 @@ view Page() {
     on.keydown={controls.press_key(event)}
     on.keyup={controls.release_key(event)}
   >
+    <div class="notices"><Notices/><Notices status/></div>
     <section class="panel">
       if game.night.is_over() {
         <Sunrise/>

@@ -145,6 +145,10 @@ test "the notice that nothing could be saved stays, and covers none of a phone's
   expect_clear_of_notice(tab, night_parts)
   tab.tap("Dismiss")
   expect not tab.is_visible(css(notice))
+
+  // The keys still work, though the focus was on Dismiss.
+  tab.press("p")
+  tab.tap("Resume")
   wait(53s)
   tab.tap("Next night")
   play_night(tab)
@@ -168,7 +172,10 @@ test "a notice covers no button, gauge or advice, whenever it comes and on any s
   expect_clear_on_every_screen(tab, ["#scene", ".nights [aria-pressed=true]", ".modes", ".buttons"])
   tab.click("Start the night")
   expect_clear_on_every_screen(tab, night_parts)
-  tab.click("Dismiss")
+
+  // Of a run of failures to save one thing, only the first brings a notice, so this starts afresh.
+  tab.reload()
+  tab.click("Start the night")
   tab.click("Pause")
   tab.press("m")
   expect_clear_on_every_screen(tab, ["dialog > button"])
