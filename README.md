@@ -17,6 +17,7 @@ At sunrise the harvest is mapped beside each tree's coldest moment. Point at a t
 
     stet run --watch    # serves it at http://127.0.0.1:8080, and needs Node 22.15 or later
     stet test           # the page tests need Chromium
+    stet test --scripts # also runs the scripts in test/, which need Python 3.10 or later
     stet prove
     stet release        # writes the site to site/dist
 
@@ -37,10 +38,8 @@ While the fan turns, each message stays up for at least two seconds of the night
 
 - **Once its two seconds are up,** a message gives way as soon as another fits. The new one is whichever fits then, and gets two seconds of its own. Those in between are skipped.
 - **A hold's advice doesn't wait.** Letting go brings the message that fits at once, and starts its two seconds.
-- **Nor does the start or the end of a frost,** or the loss of the last blossom. The advice never hides a frost, and that rule outranks the two seconds. A warning that only changes its direction does wait.
+- **Nor does the start or the end of a frost,** or the loss of the last blossom. The advice never hides a frost, and that rule outranks the two seconds. So a tree that hovers at the frost point can bring a brief message. A warning that only changes its direction waits out its two seconds.
 - **The box's color, and what a screen reader hears,** go with the message that's on the screen.
-
-**An open question for the owner:** should a frost warning stay for its two seconds after the frost has ended? For now it doesn't, since the rule below is that the advice warns just when a tree is freezing. So a tree that hovers at the frost point can still bring a brief message. With no holds, 3 messages are cut short on the five single nights and 38 in the five springs, the briefest after 0.05 s. Letting warnings stay would steady some of those, but would tell the player to hold when nothing is freezing.
 
 ## A whole spring
 
@@ -85,7 +84,19 @@ The proofs cover the rules in site/src/rules, how a best or a spring is updated,
 | The advice stays up long enough to read. | Each message is the one that fitted when it came up. While the fan turns, it stays for 40 ticks, and then for just as long as it fits. Only a hold, a frost's start or end, or the loss of the last blossom cuts it short. During a hold, the message is always the one that fits. Letting go brings the one that fits then, with 40 ticks of its own. | That the page looks at the advice after every tick, and starts afresh at each dusk. That 40 ticks are two seconds, pauses aside. That the box has that message's words and color, and is marked as a status for screen readers. No screen reader has been tried. |
 | A night takes 72 seconds. | | The pace at 4, 7, 60 and 144 frames a second, that a stall slows the night down, and that pausing or leaving the window stops it. |
 
-Page tests play whole nights, and read back the gauges, the chart, and every tree on the maps and in the table. They sample the canvas for frost, the warm layer and the fan's aim. On one single night, and at each sunrise of one spring, they check each tree's blossoms or peaches bud by bud, apart from the buds behind the tower's mast and dead buds that living ones overlap. They measure the goals, the table and the chart on a 360×740 phone, and the goals, the maps and the chart at 1366×650, for a single night and for a spring. At 844×390 they measure the choice of what to play, the goals and the button that starts the night, on a first visit and at each dusk of a spring. They measure every dusk of every orchard at the four phone sizes, with a touch screen and without. Other tests check that the compass marks clear the trees, the mast and the blades at ten sizes of canvas. Which letter is painted on a mark isn't read back. Tests check when the fan, the ice and the sunrise chime are heard, but nobody has listened to the sounds.
+Page tests play whole nights, and read back the gauges, the chart, and every tree on the maps and in the table. They sample the canvas for frost, the warm layer and the fan's aim. On one single night, and at each sunrise of one spring, they check each tree's blossoms or peaches bud by bud, apart from the buds behind the tower's mast and dead buds that living ones overlap. They measure the goals, the table and the chart on a 360×740 phone, and the goals, the maps and the chart at 1366×650, for a single night and for a spring. At 844×390 they measure the choice of what to play, the goals and the button that starts the night, on a first visit and at each dusk of a spring. Other tests check that the compass marks clear the trees, the mast and the blades at ten sizes of canvas. Which letter is painted on a mark isn't read back. Tests check when the fan, the ice and the sunrise chime are heard, but nobody has listened to the sounds.
+
+None of "What stays in view" is proved. Page tests check the dusks and the notice. They can't set a font size or a contrast theme, or reset the graphics, so the scripts in test/ do those to the built page in Chromium.
+
+| What | Tested | Only tried by hand |
+|-|-|-|
+| The dusk on a phone | Every dusk of every orchard at the four sizes, with a touch screen and without. That whatever scrolls has a bar. | The arrows at the ends of a list that scrolls. |
+| Larger text | The frost warning and four other messages, at 16, 20 and 24 px on fifteen screens, which include the limits. That the text grows with the font size. | The sizes of window between those, and the sunrise's panel. |
+| A reset of the graphics | That the picture is the same, pixel for pixel, after Chromium's GPU process restarts at dusk, in a pause and in the report. The same when only some canvases are lost, and come back in any order. | That it takes under a second. A reset while the night runs, and choosing an orchard during one. |
+| High contrast | In Chromium's light and dark themes at 1280×800, the contrast of the words, icons, marks and choices on a spring's screens. The gauges' bars, both keys, and that the report hides the orchard. | The outline of the advice, and the notice. That the colors without such a theme are unchanged, apart from two that are tested. |
+| The notice | That it covers nothing at dusk, at night, in a pause and at sunrise, at five sizes of window, and that it stays until it's dismissed. | With larger text. |
+
+Touch, the font sizes and the themes were emulated, and the GPU was one in software. No real phone, graphics driver or Windows theme has been tried.
 
 ## The balance
 
@@ -123,5 +134,6 @@ None of this is proved. A test plays every one of these players on every single 
 - site/src/rules has the air, the fan, the trees, the five orchards, the weather, the spring, the harvest and the advice, with no vars or views.
 - site/src/scene paints the canvas.
 - site/src/game.stet has the state and the clock, records.stet and springs.stet have what's saved, and the other files there are the panels, the report and the sound.
+- test has the scripts that drive the built page in Chromium. To run one alone, use `stet build`, and then `SITE=site/tmp/site test/large_text.py`.
 
-The page uses Stet's look, icons, dialog, tabs, shortcuts and data table. Space is handled by hand, since widgets/shortcuts doesn't hear a key being let go, and so is Escape, to keep it off the list in the pause menu. The choices of what to play and of which night to show are the look's segmented buttons, and not tabs, since neither has a panel of its own. It leaves widgets/tooltips, since pointing at a tree fills the chart under the maps, which also works by touch.
+The page uses Stet's look, icons, dialog, tabs, shortcuts, notices and data table. Space is handled by hand, since widgets/shortcuts doesn't hear a key being let go, and so is Escape, to keep it off the list in the pause menu. The choices of what to play and of which night to show are the look's segmented buttons, and not tabs, since neither has a panel of its own. It leaves widgets/toasts, which lie over the page, where a notice has to cover nothing. It leaves widgets/tooltips, since pointing at a tree fills the chart under the maps, which also works by touch.
