@@ -91,7 +91,8 @@ pub view PauseMenu() {
     on.keydown={press_key(event)}
   >
     <h2>"Paused"</h2>
-    // M can fail to save while this is open, and the page's own place for notices is then behind it.
+    // M can fail to save while this is open, and the page's own place for notices is then behind
+    // it.
     <Notices status class="notices"/>
     <p>"The frost will wait for you."</p>
     <button class="primary" autofocus on.click={game.resume()}>"Resume"</button>
