@@ -343,3 +343,27 @@ test "each night's chart has its own holds, and the fan by itself was never held
     expect tab.count(css("rect.held")) == holds
   }
 }
+
+test "the night and the tree that are picked outlast a look at the orchard" {
+  set_time_limit(10m)
+  tab = open_spring("Dry Creek")
+  for _ in 0..2 {
+    play_night(tab)
+    tab.click("Next night")
+  }
+
+  play_night(tab)
+  expect text_of(tab, "#peaches") == "1,381 peaches"
+  tab.type("Tree", "Tree C4")
+  expect text_of(tab, "#tree-story") == "37 peaches. It was coldest at 5:52 am, at −1.4°."
+  tab.click("Full Bloom")
+  in_full_bloom = "37 peaches. It was coldest at 5:11 am, at −2.1°."
+  expect text_of(tab, "#tree-story") == in_full_bloom
+
+  tab.click("The orchard")
+  expect tab.count(css("#shown-night")) == 0
+  tab.click("Maps")
+  expect text_of(tab, "#shown-night [aria-pressed=true]") == "Full Bloom"
+  expect text_of(tab, "#diary option:checked, #tree-story") == "Tree C4|{in_full_bloom}"
+  expect text_of(tab, "#cold-map h2") == "The coldest moment of Full Bloom"
+}

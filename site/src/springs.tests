@@ -178,3 +178,32 @@ test "a reload comes back to a spring only if the tab was showing one" with test
   tab.reload()
   expect text_of(tab, ".choices [aria-pressed=true]") == "Home Hollow|One night"
 }
+
+test "two springs go on at once, and starting one over leaves the other" with test_tabs {
+  set_time_limit(10m)
+  tab = open_spring("Dry Creek")
+  play_night(tab)
+  tab.type("Tree", "Tree F9")
+  expect text_of(tab, "#tree-story")
+    == "1 blossom left, and 39 lost tonight. It was coldest at 2:11 am, at −3.6°."
+  tab.click("Next night")
+  choose_spring(tab, "Thin Blanket")
+  for _ in 0..2 {
+    play_night(tab)
+    tab.click("Next night")
+  }
+
+  expect text_of(tab, ".nights div:has(.reached) > *")
+    == "Dry Creek|Spring: night 2|Thin Blanket|Spring: night 3"
+  tab.click("Start the spring over")
+  tab.press("escape")
+  expect text_of(tab, ".tonight")
+    == "Petal Fall, night 3 of 3 Frost point −1°. 1,532 blossoms left."
+
+  tab.click("Start the spring over")
+  tab.click("Start over")
+  tab.reload()
+  expect text_of(tab, ".nights [aria-pressed=true], .tonight") == "Thin Blanket|{at_pink_bud}"
+  choose_spring(tab, "Dry Creek")
+  expect text_of(tab, ".tonight") == at_full_bloom("1,663")
+}

@@ -96,3 +96,37 @@ test "tapping from 25 seconds in earns two stars, and a first harvest is kept bu
   expect tab.texts(css(".nights small")) == ["2,176"]
   expect text_of(tab, ".nights button:first-child small") == "2,176"
 }
+
+test "holding from dusk until dawn saves fewer than the fan would have by itself" {
+  set_time_limit(4m)
+  tab = start_night("Twin Bowls", is_calm: true)
+  tab.key_down("space")
+  wait(78s)
+  expect tab.texts(css(".panel p")) == [
+    "1,058 peaches",
+    "That's 249 fewer than the fan would have saved by itself.",
+    "542 more would earn the next star.",
+  ]
+
+  tab.type("Tree", "Tree B8")
+  expect text_of(tab, "#tree-story") == "1 peach. It was coldest at 6:00 am, at −3.0°."
+  expect tab.count(css("rect.held")) == 1 and tab.count(css("rect.held[x='0'][width='1440']")) == 1
+}
+
+test "a harvest that only equals the best says nothing of it, and the last night leads to the first" {
+  set_time_limit(6m)
+  tab = start_night("Black Frost", is_calm: true)
+  wait(78s)
+  tab.click("Try again")
+  wait(78s)
+  expect tab.texts(css(".panel p")) == [
+    "1,111 peaches",
+    "That's just what the fan would have saved by itself.",
+    "239 more would earn the next star.",
+  ]
+
+  tab.click("Choose a night")
+  expect text_of(tab, ".choices [aria-pressed=true]") == "Home Hollow|One night"
+  expect tab.is_visible("Start the night")
+  expect text_of(tab, ".nights button:has(small) :is(div, small)") == "Black Frost|1,111"
+}
