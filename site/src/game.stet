@@ -2,8 +2,8 @@
 import storage
 import ./records
 import ./rules/harvest { pick }
+import ./rules/message { Message }
 import ./rules/night { Night }
-import ./rules/notice { Notice }
 import ./rules/orchard { Mode, Orchard, orchards }
 import ./rules/spring { Spring }
 import ./springs
@@ -20,7 +20,7 @@ pub type Grip = key(Text) | pointer(Int)
 
 pub var phase = Phase.dusk
 pub var night = Night(orchards[0])
-pub var notice = Notice(@night)
+pub var message = Message(@night)
 
 // The same night with nobody touching the fan, tonight or earlier in the spring, to compare with at
 // sunrise.
@@ -69,7 +69,7 @@ pub fn choose(orchard: Orchard, mode: Mode) {
   }
 
   @open_spring.set(if mode == :one_night { "" } else { @night.orchard.name })
-  @notice = Notice(@night)
+  @message = Message(@night)
   @does_count = true
   @ripeness = 0.0
   enter(:dusk)
@@ -137,7 +137,7 @@ task pass_the_night {
     while owed >= tick_milliseconds {
       owed -= tick_milliseconds
       @night.advance(@is_held)
-      @notice.follow(@night)
+      @message.follow(@night)
       @left_alone.advance(false)
     }
   }

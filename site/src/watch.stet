@@ -10,7 +10,7 @@ import ./stars { Stars }
 import ./words
 
 pub view Watch() {
-  live advice = game.notice.advice
+  live advice = game.message.advice
 
   <div class="scrolls">
     <header>

@@ -1,7 +1,7 @@
 // These also check that the game is worth playing, with the players that README.md describes.
 import ./fan { Fan, angle_between }
 import ./grid
-import ./notice { Notice }
+import ./message { Message }
 import ./orchard { Mode, Orchard, orchards }
 import ./spring { Spring }
 import ./units { degree }
@@ -76,10 +76,10 @@ fn lean(orchard: Orchard, mode: Mode, from_second: Int, heading: Int) -> Int {
 // The beginner holds once the fan is within `slack` degrees of the way that the advice on the
 // screen names, and lets go 0.4 seconds after it says to.
 fn follow_advice(orchard: Orchard, mode: Mode, slack: Int) -> Int {
-  var release: Int? = none, notice = Notice(Night(orchard))
+  var release: Int? = none, message = Message(Night(orchard))
   play(orchard, mode, night => {
-    if night.tick() == 0 { notice = Notice(night) } else { notice.follow(night) }
-    advice = notice.advice
+    if night.tick() == 0 { message = Message(night) } else { message.follow(night) }
+    advice = message.advice
     if not night.fan.is_held {
       release = none
       return advice is :frost(way) and angle_between(night.fan.heading, 45 * Int(way)) <= slack

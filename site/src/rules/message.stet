@@ -10,7 +10,7 @@ const reading_ticks = 40
 const bearings: List<Bearing> = grid.plots.map(plot => plot.cell.bearing())
 
 // `since` is the tick at which the message came up.
-pub type Notice {
+pub type Message {
   pub readonly advice: Advice,
   pub readonly since: Int,
   pub readonly is_for_hold: Bool,
@@ -18,15 +18,15 @@ pub type Notice {
   claim @is_for_hold or @advice is :wait | :frost_near(_) | :frost(_) | :all_lost
 
 // Puts up the message that fits now.
-pub fn Notice.new(night: Night) -> Notice {
+pub fn Message.new(night: Night) -> Message {
   claim result.advice == advise(night) and result.since == night.tick()
   claim result.is_for_hold == night.fan.is_held
 
-  Notice { advice: advise(night), since: night.tick(), is_for_hold: night.fan.is_held }
+  Message { advice: advise(night), since: night.tick(), is_for_hold: night.fan.is_held }
 }
 
 // Call this after each of the night's ticks.
-pub fn Notice.follow(edit self, night: Night) {
+pub fn Message.follow(edit self, night: Night) {
   spec before = old self
   spec fits = advise(night)
   spec is_turning = not before.is_for_hold and not night.fan.is_held
@@ -37,7 +37,7 @@ pub fn Notice.follow(edit self, night: Night) {
 
   // While the fan turns, a message stays for two seconds, and then for as long as it fits, unless
   // it has become wrong about whether blossoms are dying or all lost. Otherwise the one that fits
-  // comes up, and its time starts now.
+  // comes up, and its time starts now. The 40 is written out, so that it checks `reading_ticks`.
   claim if is_turning
       and is_still_true
       and (night.tick() < before.since + 40 or before.advice == fits) {
@@ -59,7 +59,7 @@ pub fn Notice.follow(edit self, night: Night) {
 
   claim (@advice == :all_lost) == is_all_lost
 
-  next = Notice(night)
+  next = Message(night)
   is_read = next.since - @since >= reading_ticks
   if @is_for_hold or next.is_for_hold or is_news(@advice, next.advice) {
     self = next

@@ -5,13 +5,13 @@ import ./weather { Weather }
 
 // Plays a night out, and gives each message with the time at which it came up, in milliseconds.
 fn watch(edit night: Night, holds: fn(Int) -> Bool) -> List<(Int, Advice)> {
-  var notice = Notice(night)
-  var messages: List<(Int, Advice)> = [(0, notice.advice)]
+  var message = Message(night)
+  var messages: List<(Int, Advice)> = [(0, message.advice)]
   while not night.is_over() {
-    shown = notice.advice
+    shown = message.advice
     night.advance(holds(night.tick()))
-    notice.follow(night)
-    if notice.advice != shown { messages.push((50 * night.tick(), notice.advice)) }
+    message.follow(night)
+    if message.advice != shown { messages.push((50 * night.tick(), message.advice)) }
   }
 
   messages
