@@ -46,7 +46,7 @@ body { background: var(--night); color: var(--ink) }
 /* A box that scrolls has a bar, and a glow and an arrow at each end that has more beyond it. The
    first two layers move with the content, and hide those when the end is reached. The padding
    leaves room for a focus ring. */
-.scrolls, .nights {
+.scrolls, .orchards {
   margin: -4px;
   padding: 4px;
   overflow-y: auto;
@@ -62,8 +62,8 @@ body { background: var(--night); color: var(--ink) }
     radial-gradient(farthest-side at bottom, #a9b1d366, transparent) bottom / 100% 16px no-repeat;
 }
 
-:is(.scrolls, .nights)::-webkit-scrollbar { width: 6px; height: 6px }
-:is(.scrolls, .nights)::-webkit-scrollbar-thumb { border-radius: 3px; background: var(--dim) }
+:is(.scrolls, .orchards)::-webkit-scrollbar { width: 6px; height: 6px }
+:is(.scrolls, .orchards)::-webkit-scrollbar-thumb { border-radius: 3px; background: var(--dim) }
 
 /* A notice takes its room from the orchard, so that it covers nothing. */
 .game > .notices { grid-area: notices; overflow-y: auto; container-type: inline-size }
@@ -96,13 +96,13 @@ h1 { font-size: 2rem; font-weight: 500; line-height: 1.05 }
 .tonight strong { display: block; color: var(--blossom) }
 
 .choices { display: contents }
-.nights { display: grid; flex: none; gap: 0.35rem }
+.orchards { display: grid; flex: none; gap: 0.35rem }
 .modes { margin-top: calc(0.35rem - var(--gap)) }
 .segmented { display: flex; width: auto; background: #ffffff12 }
 .segmented button { flex: auto; height: auto; min-height: 1.9rem; color: var(--dim) }
 .segmented button[aria-pressed="true"] { background: #ffb06640; color: var(--ink) }
 
-.nights button {
+.orchards button {
   justify-content: space-between;
   height: 2.5rem;
   border: 1px solid var(--line);
@@ -110,10 +110,10 @@ h1 { font-size: 2rem; font-weight: 500; line-height: 1.05 }
   color: var(--ink);
 }
 
-.nights button > div { display: grid; text-align: left; line-height: 1.1 }
+.orchards button > div { display: grid; text-align: left; line-height: 1.1 }
 .reached { color: var(--blossom); font-size: 0.7rem; font-style: normal }
-.nights button:hover { background: #ffffff12 }
-.nights button[aria-pressed="true"] { border-color: var(--warm); background: #ffb0661f }
+.orchards button:hover { background: #ffffff12 }
+.orchards button[aria-pressed="true"] { border-color: var(--warm); background: #ffb0661f }
 
 .buttons { display: flex; gap: 8px; margin-top: auto }
 .buttons button { height: auto; min-height: 52px; font-size: 1.05rem; line-height: 1.2; white-space: normal }
@@ -299,7 +299,7 @@ dialog.pause button { height: 2.6rem }
 @media (max-height: 43.75em) {
   .panel { --gap: 11px; padding: 16px }
   .legend { display: none }
-  .nights button { height: 2.1rem }
+  .orchards button { height: 2.1rem }
   .at-dusk .chart { display: none }
 }
 
@@ -316,7 +316,7 @@ dialog.pause button { height: 2.6rem }
   .verdict { gap: 0 }
 
   /* The list is the first to give up room, down to a row and a half. */
-  .nights { flex: 0 1 auto; min-height: 4.8rem }
+  .orchards { flex: 0 1 auto; min-height: 4.8rem }
 }
 
 @media (max-height: 560px), (max-aspect-ratio: 1), (max-width: 560px) {
@@ -327,12 +327,12 @@ dialog.pause button { height: 2.6rem }
   :is(#peaches, #blossoms-left) strong { font-size: 2.3rem }
 
   /* The look enlarges text for a touch screen, and the dusk has no room for that. */
-  .at-dusk .panel, .nights button, .modes button { font-size: 0.875rem }
+  .at-dusk .panel, .orchards button, .modes button { font-size: 0.875rem }
 }
 
 @media (max-height: 43.75em) and (max-aspect-ratio: 1), (max-height: 23.75em) {
   .gauges + #forecast { display: none }
-  .at-dusk .nights button { height: 2.2rem }
+  .at-dusk .orchards button { height: 2.2rem }
 }
 
 /* A short screen's dusk says just how to hold, and a spring's has its night in place of that. */
@@ -355,7 +355,7 @@ dialog.pause button { height: 2.6rem }
   .game { grid-template: "notices" auto "stage" minmax(0, 1fr) "panel" max-content / minmax(0, 1fr) }
   .panel { max-height: min(max(9rem, var(--share, 75dvh)), 100dvh); border-right: none; border-top: 1px solid var(--line) }
   .at-ripening, .at-morning { --share: 56dvh }
-  .nights button { height: 2.4rem; padding-inline: 0.55rem; gap: 0.2rem }
+  .orchards button { height: 2.4rem; padding-inline: 0.55rem; gap: 0.2rem }
   .report { padding-inline: 0.6rem }
   .at-dusk .chart { display: none }
 }
@@ -367,7 +367,7 @@ dialog.pause button { height: 2.6rem }
 
 /* Five orchards in two columns leave one place free, and the panel has no other room. */
 @media (max-aspect-ratio: 1) and (min-width: 22em), (22em <= width <= 560px) {
-  .nights { grid-template-columns: 1fr 1fr }
+  .orchards { grid-template-columns: 1fr 1fr }
   .choices { display: grid }
   .choices > * { grid-area: 1 / 1 }
   .modes { place-self: end; width: calc(50% - 0.175rem) }
@@ -414,7 +414,7 @@ dialog.pause button { height: 2.6rem }
   .bar { height: 7px; background: Canvas; outline: 1px solid CanvasText; --tone: Highlight }
   .bar .goal { inset-block: -5px; background: CanvasText; box-shadow: 0 0 0 2px Canvas }
   .legend li::before { outline: 1px solid CanvasText }
-  :is(.scrolls, .nights)::-webkit-scrollbar-thumb { background: CanvasText }
+  :is(.scrolls, .orchards)::-webkit-scrollbar-thumb { background: CanvasText }
 
   .report:not(.clear) { background: Canvas }
   .report.clear > header { background: Canvas }

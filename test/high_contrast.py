@@ -12,9 +12,9 @@ def expect_readable(tab, selector):
 
 
 def check_the_dusk(tab):
-    for part in [".nights [aria-pressed=true] div", ".modes [aria-pressed=true]", "[aria-label=Sound] svg"]:
+    for part in [".orchards [aria-pressed=true] div", ".modes [aria-pressed=true]", "[aria-label=Sound] svg"]:
         expect_readable(tab, part)
-    expect_chosen(tab, ".nights")
+    expect_chosen(tab, ".orchards")
     expect_chosen(tab, ".modes")
     expect_plain(tab, "#forecast polyline", "#forecast")
 
@@ -43,7 +43,7 @@ def check_the_report(tab):
 
 def check_one_night(browser):
     with browser.first_visit(1280, 800) as tab:
-        assert rgb("ffb066") in pixels(tab, ".nights") and commonest(pixels(tab, "h1")) == rgb("0b1024")
+        assert rgb("ffb066") in pixels(tab, ".orchards") and commonest(pixels(tab, "h1")) == rgb("0b1024")
         in_both_themes(tab, check_the_dusk)
         tab.click("Start the night")
         tab.skip(25)

@@ -169,7 +169,12 @@ test "a notice covers no button, gauge or advice, whenever it comes and on any s
   tab = first_visit(360, 740, has_touch: each(true, false))
   tab.set_storage_full(true)
   tab.click("Sound")
-  expect_clear_on_every_screen(tab, ["#scene", ".nights [aria-pressed=true]", ".modes", ".buttons"])
+  expect_clear_on_every_screen(tab, [
+    "#scene",
+    ".orchards [aria-pressed=true]",
+    ".modes",
+    ".buttons",
+  ])
   tab.click("Start the night")
   expect_clear_on_every_screen(tab, night_parts)
 

@@ -1,5 +1,5 @@
 import test_tabs { BrowserTab, css, open_tab, wait }
-import ./helpers { replay, start_night, text_of }
+import ./helpers { night_after, start_night, text_of }
 import ./rules/orchard { orchards }
 import ./words
 
@@ -24,11 +24,11 @@ test "each way of holding spends the warm layer just as the rules say" {
   if way.starts_with("#") { tab.pointer_up() } else { tab.key_up(way) }
   wait(1s)
   expect not is_blowing(tab)
-  expected = replay(orchards[0], [(2, false), (3, true), (1, false)])
+  expected = night_after(orchards[0], [(2, false), (3, true), (1, false)])
   expect text_of(tab, "#clock") == "10:40 pm"
   expect text_of(tab, "#warm-layer") == words.degrees(expected.warm_layer())
   expect text_of(tab, "#warm-layer")
-    != words.degrees(replay(orchards[0], [(6, false)]).warm_layer())
+    != words.degrees(night_after(orchards[0], [(6, false)]).warm_layer())
 }
 
 test "the fan is held until the last finger or key lets go" {
@@ -79,7 +79,7 @@ test "Space starts the night without holding the fan" {
 
 test "Space or a press on the orchard starts the night that was just chosen" {
   tab = open_tab("/")
-  tab.click(css(".nights span", text: "Twin Bowls"))
+  tab.click(css(".orchards span", text: "Twin Bowls"))
   if each(true, false) { tab.press("space") } else { tab.click(css("#scene")) }
   expect text_of(tab, "h1, #clock") == "Twin Bowls|10:00 pm" and not is_blowing(tab)
 }
@@ -216,7 +216,7 @@ test "a paused night can be started over, or left for another" {
   expect text_of(tab, "h1, #clock, #warm-layer") == "Thin Blanket|10:00 pm|3.5°"
   tab.click("Pause")
   tab.click("Choose a night")
-  tab.click(css(".nights span", text: "Black Frost"))
+  tab.click(css(".orchards span", text: "Black Frost"))
   tab.click("Start the night")
   expect text_of(tab, "h1, #clock, #warm-layer") == "Black Frost|10:00 pm|7.0°"
 }

@@ -82,13 +82,13 @@ view Orchards() {
     restart on game.night.orchard.name
 
     await next_draw()
-    list = document.element("div.nights")
+    list = document.element("div.orchards")
     ResizeObserver(
       _ => list.query_selector("[aria-pressed=true]")?.scroll_into_view(block: :nearest)
     ).observe(list)
   }
 
-  <div class="nights" role="group" aria-label="Orchards">
+  <div class="orchards" role="group" aria-label="Orchards">
     for orchard in orchards { <OrchardButton orchard={orchard}/> }
   </div>
 }

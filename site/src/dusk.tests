@@ -11,7 +11,7 @@ with test_tabs
 test "the goals are those of the chosen night, and each has its stars" {
   tab = open_tab("/")
   expect text_of(tab, ".goals li") == "1,900|2,025|2,250 peaches"
-  tab.click(css(".nights span", text: "Black Frost"))
+  tab.click(css(".orchards span", text: "Black Frost"))
   expect text_of(tab, ".goals li") == "1,350|1,650|1,875 peaches"
   expect [1, 2, 3].map(n => tab.count(css(".goals li:nth-child({n}) .earned"))) == [1, 2, 3]
 }
@@ -20,7 +20,7 @@ test "the goals and the button that starts the night are in view without scrolli
   (width, height) = each((360, 740), (360, 640), (844, 390), (1366, 650))
   tab = open_tab("/")
   tab.resize(width, height)
-  tab.click(css(".nights span", text: "Black Frost"))
+  tab.click(css(".orchards span", text: "Black Frost"))
   tab.scroll_by(css(".panel"), 0.0, -1000.0)
   panel = tab.bounding_box(css(".panel"))
   expect panel.y + panel.height <= F64(height)
@@ -29,7 +29,7 @@ test "the goals and the button that starts the night are in view without scrolli
   // The goals cover none of the nights, or the story either if there's room. A phone that's on its
   // side has to scroll the list.
   if height < 640 { return }
-  above = tab.bounding_box(css(if height == 640 { ".nights" } else { ".story" }))
+  above = tab.bounding_box(css(if height == 640 { ".orchards" } else { ".story" }))
   expect above.y + above.height <= tab.bounding_box(css(".goals")).y
 }
 
@@ -61,9 +61,9 @@ test "on a phone held sideways, each dusk has both ways to play in view, whereve
     expect text_of(tab, ".tonight").contains("night {done + 1} of 3")
     expect is_in_view(tab, "h1", ".panel")
     expect_choices_in_view(tab)
-    tab.scroll_by(css(".nights"), 0.0, 1000.0)
+    tab.scroll_by(css(".orchards"), 0.0, 1000.0)
     expect_choices_in_view(tab)
-    last = tab.bounding_box(css(".nights button:last-child"))
+    last = tab.bounding_box(css(".orchards button:last-child"))
     expect last.y >= 0.0 and last.y + last.height <= tab.bounding_box(css(".modes")).y
   }
 }
@@ -90,10 +90,10 @@ test "starting the spring over asks first, and drops the spring but no best" {
   expect text_of(tab, ".tonight") == at_full_bloom("1,870")
   tab.click("Start the spring over")
   tab.click("Start over")
-  expect text_of(tab, ".nights small, .reached, .tonight") == "1,520|{at_pink_bud}"
+  expect text_of(tab, ".orchards small, .reached, .tonight") == "1,520|{at_pink_bud}"
   expect tab.is_focused("Start the night")
   tab.reload()
-  expect text_of(tab, ".nights small, .reached, .tonight") == "1,520|{at_pink_bud}"
+  expect text_of(tab, ".orchards small, .reached, .tonight") == "1,520|{at_pink_bud}"
 }
 
 test "all of each dusk is in view without scrolling, with the best as a number" {
@@ -113,10 +113,10 @@ test "all of each dusk is in view without scrolling, with the best as a number" 
     panel = tab.bounding_box(css(".panel"))
     expect panel.y + panel.height <= F64(height) and not tab.overflows_horizontally(css(".panel"))
     expect ["h1", ".lead", ".modes", ".buttons"].all(part => is_in_view(tab, part, ".panel"))
-    expect text_of(tab, ".nights small") == best
-    expect is_in_view(tab, ".nights small", ".nights [aria-pressed=true]")
+    expect text_of(tab, ".orchards small") == best
+    expect is_in_view(tab, ".orchards small", ".orchards [aria-pressed=true]")
     modes = tab.bounding_box(css(".modes"))
-    expect tab.bounding_boxes(css(".nights button")).all(button => not button.overlaps(modes))
+    expect tab.bounding_boxes(css(".orchards button")).all(button => not button.overlaps(modes))
 
     // The forecast comes last, so if the goals don't cover it, they cover nothing.
     forecast = tab.bounding_box(css("#forecast"))
@@ -124,7 +124,7 @@ test "all of each dusk is in view without scrolling, with the best as a number" 
   }
 }
 
-const chosen = ".nights [aria-pressed=true]"
+const chosen = ".orchards [aria-pressed=true]"
 
 // The chosen orchard, both ways to play, the goals and the buttons.
 fn expect_dusk_in_view(tab: BrowserTab) {
@@ -133,7 +133,7 @@ fn expect_dusk_in_view(tab: BrowserTab) {
 }
 
 fn expect_orchards_in_view(tab: BrowserTab) {
-  for i in 1..=5 { expect_in_view(tab, [".nights button:nth-child({i})"]) }
+  for i in 1..=5 { expect_in_view(tab, [".orchards button:nth-child({i})"]) }
 }
 
 test "a first visit with a touch screen has the choices, the goals and how to hold in view" {
@@ -173,7 +173,7 @@ test "on a phone held sideways, the last orchard's dusk has its name and its nig
   set_time_limit(3m)
   tab = first_visit(844, 390, has_touch: each(true, false))
   tab.click("Whole spring")
-  tab.click(css(".nights span", text: "Black Frost"))
+  tab.click(css(".orchards span", text: "Black Frost"))
   save_spring(tab, "Black Frost", spring_after(1, orchards[4]))
   for _ in 0..2 {
     expect text_of(tab, "{chosen} div span, .tonight") == "Black Frost|{at_full_bloom("1,459")}"
@@ -183,7 +183,7 @@ test "on a phone held sideways, the last orchard's dusk has its name and its nig
   }
 
   for orchard in orchards[..4] {
-    tab.click(css(".nights span", text: orchard.name))
+    tab.click(css(".orchards span", text: orchard.name))
     expect text_of(tab, "{chosen} div span") == orchard.name
     expect_dusk_in_view(tab)
   }
@@ -201,8 +201,8 @@ test "every dusk of every orchard has all that it needs in view, on any phone" {
     "records",
     json.object().put("best", Map.of(entries, it => (it, 2222))).finish(),
   )
-  tab.click(css(".nights span", text: orchard.name))
-  expect tab.count(css(".nights small")) == 5
+  tab.click(css(".orchards span", text: orchard.name))
+  expect tab.count(css(".orchards small")) == 5
   expect_dusk_fits_phones(tab)
   tab.click("Whole spring")
   for done in 0..3 {
@@ -217,16 +217,16 @@ fn expect_dusk_fits_phones(tab: BrowserTab) {
     tab.resize(width, height)
     wait(250ms)
     var parts: List<Text> = [".modes", ".goals", ".buttons button"]
-    parts.push(if width == 360 { ".nights button" } else { chosen })
+    parts.push(if width == 360 { ".orchards button" } else { chosen })
     parts.push(if tab.is_visible(css(".tonight")) { ".tonight" } else { ".lead" })
     if height == 740 { parts.push("h1, .lead, .story, #forecast") }
     expect_room_for(tab, parts.join(", "))
-    expect not tab.overflows_horizontally(css(".panel, .scrolls, .nights, .panel button"))
+    expect not tab.overflows_horizontally(css(".panel, .scrolls, .orchards, .panel button"))
   }
 }
 
 test "a laptop's dusk has all five orchards in view, whatever becomes of the forecast" {
   (width, height) = each((1280, 800), (1280, 720), (1366, 650))
   tab = first_visit(width, height, has_touch: false)
-  expect_room_for(tab, "h1, .lead, .nights button, .modes, .story, .goals, .buttons button")
+  expect_room_for(tab, "h1, .lead, .orchards button, .modes, .story, .goals, .buttons button")
 }

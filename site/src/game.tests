@@ -1,5 +1,5 @@
 import test_tabs { wait }
-import ./helpers { replay, start_night, text_of }
+import ./helpers { night_after, start_night, text_of }
 import ./rules/orchard { orchards }
 import ./words
 
@@ -14,7 +14,8 @@ test "the night passes at the same pace at any frame rate" {
   tab.key_down("space")
   wait(2s)
   expect text_of(tab, "#clock") == "10:13 pm"
-  expect text_of(tab, "#warm-layer") == words.degrees(replay(orchards[0], [(2, true)]).warm_layer())
+  expect text_of(tab, "#warm-layer")
+    == words.degrees(night_after(orchards[0], [(2, true)]).warm_layer())
 }
 
 // Each of the three long frames counts as a quarter of a second, which is 5 ticks.
@@ -37,7 +38,7 @@ test "presses that fall between two ticks do nothing" {
   }
 
   expect text_of(tab, "#warm-layer")
-    == words.degrees(replay(orchards[0], [(3, false)]).warm_layer())
+    == words.degrees(night_after(orchards[0], [(3, false)]).warm_layer())
 }
 
 test "a reload drops the night" {

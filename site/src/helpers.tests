@@ -47,14 +47,14 @@ pub fn start_night(name: Str = "Home Hollow", is_calm: Bool = false) -> BrowserT
   tab = open_tab("/")
   tab.set_reduced_motion(is_calm)
   tab.set_frame_rate(4)
-  tab.click(css(".nights span", text: name))
+  tab.click(css(".orchards span", text: name))
   tab.click("Start the night")
   tab
 }
 
 pub fn choose_spring(tab: BrowserTab, name: Str) {
   tab.click("Whole spring")
-  tab.click(css(".nights span", text: name))
+  tab.click(css(".orchards span", text: name))
 }
 
 // Opens a calm page at the dusk that the orchard's spring has reached. It's on a phone, whose small
@@ -107,7 +107,7 @@ pub fn at_full_bloom(blossoms: Str) -> Text {
 pub fn text_of(tab: BrowserTab, selector: Str) -> Text { tab.texts(css(selector)).join("|") }
 
 // Runs the rules alone, for spells of so many seconds with the fan held or not.
-pub fn replay(orchard: Orchard, spells: [(Int, Bool)]) -> Night {
+pub fn night_after(orchard: Orchard, spells: [(Int, Bool)]) -> Night {
   var night = Night(orchard)
   for (seconds, is_held) in spells {
     for _ in 0..20 * seconds { night.advance(is_held) }
@@ -175,7 +175,7 @@ pub fn expect_in_view(tab: BrowserTab, selectors: [Str]) {
 pub fn expect_room_for(tab: BrowserTab, parts: Str) {
   boxes = tab.bounding_boxes(css(parts))
   for i, box in boxes { expect boxes[..i].filter(other => other.overlaps(box)) == [] }
-  for frame in [".game", ".panel", ".scrolls", ".nights"] {
+  for frame in [".game", ".panel", ".scrolls", ".orchards"] {
     inner = css("{frame} :is({parts})")
     if not tab.is_visible(inner) { continue }
     room = tab.bounding_box(css(frame))

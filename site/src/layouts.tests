@@ -43,8 +43,8 @@ test "the panel goes below the orchard in a window that's narrow, or no wider th
 
 test "a phone's orchards are in two columns if there's room" {
   tab = open_tab("/")
-  expect second_of(tab, ".nights button", 352, 740) == :beside
-  expect second_of(tab, ".nights button", 351, 740) == :below
+  expect second_of(tab, ".orchards button", 352, 740) == :beside
+  expect second_of(tab, ".orchards button", 351, 740) == :below
 }
 
 test "a lower window's night loses the key, then puts the gauges in a row, then loses the forecast" {

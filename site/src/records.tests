@@ -14,7 +14,7 @@ test "a harvest outlasts a browser that's killed just after sunrise" {
   tab = start_night()
   wait(73s)
   crash(tab, none)
-  expect text_of(tab, ".nights small") == "1,614"
+  expect text_of(tab, ".orchards small") == "1,614"
 }
 
 // Left alone, Home Hollow yields 1,614. Older builds read and write only the key "records".
@@ -26,7 +26,7 @@ test "a crash leaves every orchard's best, whatever had been saved before the ni
   wait(73s)
   expect tab.stored(:local, "records") == saved_text(expected)
   crash(tab, saved_text(earlier))
-  expect text_of(tab, ".nights small") == "{expected.with_commas()}|7"
+  expect text_of(tab, ".orchards small") == "{expected.with_commas()}|7"
 }
 
 fn saved_text(home_hollow: Int) -> Text {
@@ -50,7 +50,7 @@ test "a best from before the goals changed keeps its number, and has the stars o
   tab = open_blank_tab()
   tab.store(:local, "records", `{"best":{"Home Hollow":2132,"Black Frost":1699,"Twin Bowls":2050}}`)
   tab.visit("/")
-  expect text_of(tab, ".nights small") == "2,132|2,050|1,699"
-  earned = List.filled_by(5, i => tab.count(css(".nights button:nth-child({i + 1}) .earned")))
+  expect text_of(tab, ".orchards small") == "2,132|2,050|1,699"
+  earned = List.filled_by(5, i => tab.count(css(".orchards button:nth-child({i + 1}) .earned")))
   expect earned == [2, 3, 0, 0, 2]
 }

@@ -1,6 +1,6 @@
 import test_tabs { BrowserTab, css, wait }
 import ./helpers {
-  at_full_bloom, is_in_view, next_sunrise, open_spring, play_night, replay, save_spring,
+  at_full_bloom, is_in_view, next_sunrise, open_spring, play_night, night_after, save_spring,
   spring_after, start_night, text_of,
 }
 import ./rules/grid
@@ -143,11 +143,11 @@ test "the report shows what happened to every tree" {
   wait(2s)
   tab.key_up("space")
   wait(53s)
-  night = replay(orchards[2], [(22, false), (2, true), (48, false)])
+  night = night_after(orchards[2], [(22, false), (2, true), (48, false)])
   check_maps(tab, night)
   check_markers(tab, night)
   for map in ["#harvest-map", "#cold-map"] { check_land(tab, map, night) }
-  check_diary(tab, night, replay(orchards[2], [(72, false)]))
+  check_diary(tab, night, night_after(orchards[2], [(72, false)]))
   check_ledger(tab, night)
 }
 

@@ -68,23 +68,24 @@ test "a spring waits while a single night is played, and its best is kept apart"
   play_night(tab)
   expect text_of(tab, "#peaches") == "1,614 peaches"
   tab.click("Next night")
-  expect text_of(tab, ".nights button:first-child .reached") == "Spring: night 2"
+  expect text_of(tab, ".orchards button:first-child .reached") == "Spring: night 2"
   choose_spring(tab, "Home Hollow")
-  expect text_of(tab, ".tonight") == at_full_bloom("1,870") and tab.count(css(".nights small")) == 0
+  expect text_of(tab, ".tonight") == at_full_bloom("1,870")
+    and tab.count(css(".orchards small")) == 0
 
   play_night(tab)
   tab.click("Next night")
-  expect text_of(tab, ".reached") == "Spring: night 3" and tab.count(css(".nights small")) == 0
+  expect text_of(tab, ".reached") == "Spring: night 3" and tab.count(css(".orchards small")) == 0
   play_night(tab)
   tab.click("Another spring")
-  expect text_of(tab, ".nights small, .reached, .tonight") == "1,520|{at_pink_bud}"
+  expect text_of(tab, ".orchards small, .reached, .tonight") == "1,520|{at_pink_bud}"
 
   // This is what a crash does to the main copy of the bests.
   tab.store(:local, "records", `{"best":{"Home Hollow":2132}}`, is_heard: false)
   tab.reload()
-  expect text_of(tab, ".nights small, .reached, .tonight") == "1,520|{at_pink_bud}"
+  expect text_of(tab, ".orchards small, .reached, .tonight") == "1,520|{at_pink_bud}"
   tab.click("One night")
-  expect text_of(tab, ".nights small") == "2,132"
+  expect text_of(tab, ".orchards small") == "2,132"
 }
 
 test "restarting or leaving an unfinished night drops only that night" with test_tabs {
@@ -98,9 +99,9 @@ test "restarting or leaving an unfinished night drops only that night" with test
   expect text_of(tab, "h1, #clock, #blossoms") == "Home Hollow Full Bloom|10:00 pm|1,870"
   tab.click("Pause")
   tab.click("Choose a night")
-  tab.click(css(".nights span", text: "Dry Creek"))
+  tab.click(css(".orchards span", text: "Dry Creek"))
   expect text_of(tab, ".tonight") == at_pink_bud
-  tab.click(css(".nights span", text: "Home Hollow"))
+  tab.click(css(".orchards span", text: "Home Hollow"))
   expect text_of(tab, ".tonight") == at_full_bloom("1,870")
 }
 
@@ -133,7 +134,7 @@ test "a third night records no best if the spring was started over, even unheard
   wait(78s)
   expect tab.has_text(css(".panel"), "didn't count") and tab.count(css("#peaches, .report")) == 0
   tab.click("Go to Pink Bud")
-  expect text_of(tab, ".nights small, .tonight") == at_pink_bud
+  expect text_of(tab, ".orchards small, .tonight") == at_pink_bud
 }
 
 test "a tab that missed a sunrise shows the saved dusk, and doesn't start a stale night"
@@ -152,9 +153,9 @@ test "a saved spring that can't be read costs no best" with test_tabs {
   tab.store(:local, "records", `{"best":{"Home Hollow":2132,"Home Hollow, whole spring":1520}}`)
   tab.store(:unsent, "springs", each(`{"by_orc`, `{"by_orchard":{"Home Hollow":{"holds":[[]]}}}`))
   tab.reload()
-  expect text_of(tab, ".nights small, .reached, .tonight") == "1,520|{at_pink_bud}"
+  expect text_of(tab, ".orchards small, .reached, .tonight") == "1,520|{at_pink_bud}"
   tab.click("One night")
-  expect text_of(tab, ".nights small") == "2,132"
+  expect text_of(tab, ".orchards small") == "2,132"
 }
 
 test "a spring goes on in a browser that can't save it" with test_tabs {
@@ -193,7 +194,7 @@ test "two springs go on at once, and starting one over leaves the other" with te
     tab.click("Next night")
   }
 
-  expect text_of(tab, ".nights div:has(.reached) > *")
+  expect text_of(tab, ".orchards div:has(.reached) > *")
     == "Dry Creek|Spring: night 2|Thin Blanket|Spring: night 3"
   tab.click("Start the spring over")
   tab.press("escape")
@@ -203,7 +204,7 @@ test "two springs go on at once, and starting one over leaves the other" with te
   tab.click("Start the spring over")
   tab.click("Start over")
   tab.reload()
-  expect text_of(tab, ".nights [aria-pressed=true], .tonight") == "Thin Blanket|{at_pink_bud}"
+  expect text_of(tab, ".orchards [aria-pressed=true], .tonight") == "Thin Blanket|{at_pink_bud}"
   choose_spring(tab, "Dry Creek")
   expect text_of(tab, ".tonight") == at_full_bloom("1,663")
 }

@@ -1,6 +1,6 @@
 import test_tabs { css, wait }
 import ./helpers {
-  camera_of, color_at, count_in_crown, is_icy, is_peach, is_pink, replay, start_night, text_of,
+  camera_of, color_at, count_in_crown, is_icy, is_peach, is_pink, night_after, start_night, text_of,
 }
 import ./scene/camera { Point }
 
@@ -19,7 +19,7 @@ test "a night left alone ripens on the knoll only, and doesn't replace a better 
   expect count_in_crown(tab, orchards[0], Point { x: -5.0, y: -3.0 }, is_icy) > 5
   expect count_in_crown(tab, orchards[0], Point { x: 5.0, y: 3.0 }, is_icy) == 0
   wait(6s)
-  peaches = replay(orchards[0], [(72, false)]).blossoms()
+  peaches = night_after(orchards[0], [(72, false)]).blossoms()
   expect text_of(tab, "#peaches") == "{peaches.with_commas()} peaches"
   expect tab.texts(css(".verdict p")) == [
     "That's just what the fan would have saved by itself.",
@@ -40,8 +40,8 @@ test "a night left alone ripens on the knoll only, and doesn't replace a better 
   tab.click("Next night")
   wait(250ms)
   expect count_in_crown(tab, orchards[1], Point { x: -5.0, y: -3.0 }, is_pink) > 10
-  expect text_of(tab, ".nights [aria-pressed=true]") == "Twin Bowls"
-  expect text_of(tab, ".nights small") == "2,132" and tab.count(css(".nights .earned")) == 2
+  expect text_of(tab, ".orchards [aria-pressed=true]") == "Twin Bowls"
+  expect text_of(tab, ".orchards small") == "2,132" and tab.count(css(".orchards .earned")) == 2
 }
 
 test "holding on through sunrise presses nothing, and a new record outlasts a reload" {
@@ -58,16 +58,16 @@ test "holding on through sunrise presses nothing, and a new record outlasts a re
   expect not tab.is_visible("Try again")
   wait(4s)
   tab.key_up("space")
-  peaches = replay(orchards[4], [(57, false), (2, true), (12, false), (1, true)]).blossoms()
+  peaches = night_after(orchards[4], [(57, false), (2, true), (12, false), (1, true)]).blossoms()
   expect text_of(tab, "#peaches") == "{peaches.with_commas()} peaches"
-  gain = peaches - replay(orchards[4], [(72, false)]).blossoms()
+  gain = peaches - night_after(orchards[4], [(72, false)]).blossoms()
   expect tab.is_visible("That's {gain} more than the fan would have saved by itself.")
   expect tab.is_visible("That's your best here yet.") and tab.is_visible("Choose a night")
 
   tab.click("Try again")
   expect text_of(tab, "h1, #clock, #blossoms") == "Black Frost|10:00 pm|2,400"
   tab.reload()
-  expect text_of(tab, ".nights small") == peaches.with_commas()
+  expect text_of(tab, ".orchards small") == peaches.with_commas()
 }
 
 test "tapping from 25 seconds in earns two stars, and a first harvest is kept but beats nothing" {
@@ -93,8 +93,8 @@ test "tapping from 25 seconds in earns two stars, and a first harvest is kept bu
   expect tab.count(css("#diary rect.held")) == 63
 
   tab.reload()
-  expect tab.texts(css(".nights small")) == ["2,176"]
-  expect text_of(tab, ".nights button:first-child small") == "2,176"
+  expect tab.texts(css(".orchards small")) == ["2,176"]
+  expect text_of(tab, ".orchards button:first-child small") == "2,176"
 }
 
 test "holding from dusk until dawn saves fewer than the fan would have by itself" {
@@ -128,5 +128,5 @@ test "a harvest that only equals the best says nothing of it, and the last night
   tab.click("Choose a night")
   expect text_of(tab, ".choices [aria-pressed=true]") == "Home Hollow|One night"
   expect tab.is_visible("Start the night")
-  expect text_of(tab, ".nights button:has(small) :is(div, small)") == "Black Frost|1,111"
+  expect text_of(tab, ".orchards button:has(small) :is(div, small)") == "Black Frost|1,111"
 }

@@ -1,5 +1,5 @@
 import test_tabs { BrowserTab, css, wait }
-import ./helpers { open_spring, replay, save_spring, spring_after, start_night, text_of }
+import ./helpers { open_spring, night_after, save_spring, spring_after, start_night, text_of }
 import ./rules/orchard { orchards }
 
 with test_tabs
@@ -17,7 +17,7 @@ test "the gauges, the forecast and the advice follow the night" {
   expect tab.attribute(css("#forecast polyline"), "points")?.contains(" 180,1.60 360,2.90 ") == true
 
   wait(18s)
-  night = replay(orchards[2], [(18, false)])
+  night = night_after(orchards[2], [(18, false)])
   alive = night.trees.sum(tree => tree.blossoms())
   freezing = night.trees.count(tree => tree.readings[360] < -2_000_000 and tree.blossoms() > 0)
   warmth = night.columns.sum(column => column.high) / 625

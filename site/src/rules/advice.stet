@@ -26,7 +26,7 @@ const comfort_margin = 3 * degree / 2
 // The fan does little once the layer is no more than this much warmer than the trees.
 const useful_warmth = degree * 8 / 10
 
-const bearings: List<Bearing> = grid.plots.map(plot => plot.cell.bearing())
+const tree_bearings: List<Bearing> = grid.plots.map(plot => plot.cell.bearing())
 
 pub spec fn is_dying(tree: Tree, night: Night) -> Bool {
   tree.blossoms() > 0 and tree.temperature() < night.weather.frost_point
@@ -44,7 +44,7 @@ pub fn advise(night: Night) -> Advice {
 
   claim if result == :not_needed {
     every i, tree in night.trees {
-      not is_dying(tree, night) or night.fan.draft(bearings[i]) == 0
+      not is_dying(tree, night) or night.fan.draft(tree_bearings[i]) == 0
     }
   }
 
@@ -53,16 +53,17 @@ pub fn advise(night: Night) -> Advice {
   living = List.filled_by(night.trees.size, i => i).filter(i => night.trees[i].blossoms() > 0)
   coldest = living.min_by(i => night.trees[i].temperature()) else return :all_lost
   if night.fan.is_held { return judge_hold(night, living) }
-  (tree, direction) = (night.trees[coldest], direction_of(bearings[coldest]))
+  (tree, direction) = (night.trees[coldest], direction_of(tree_bearings[coldest]))
   if tree.is_freezing() { return :frost(direction) }
   if tree.margin() < danger_margin { :frost_near(direction) } else { :wait }
 }
 
 fn judge_hold(night: Night, living: [Int]) -> Advice {
-  ahead = living.filter(i => angle_between(night.fan.heading, bearings[i]) < half_width * 2 / 3)
+  ahead =
+    living.filter(i => angle_between(night.fan.heading, tree_bearings[i]) < half_width * 2 / 3)
   if ahead.all(i => night.trees[i].margin() > comfort_margin) {
     is_frost_aside =
-      living.any(i => night.trees[i].is_freezing() and night.fan.draft(bearings[i]) > 0)
+      living.any(i => night.trees[i].is_freezing() and night.fan.draft(tree_bearings[i]) > 0)
     return if is_frost_aside { :off_target } else { :not_needed }
   }
 

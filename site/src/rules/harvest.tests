@@ -19,7 +19,7 @@ fn play(orchard: Orchard, mode: Mode, holds: fn(Night) -> Bool) -> Int {
   }
 }
 
-const bearings: List<Int> = grid.plots.map(plot => plot.cell.bearing())
+const tree_bearings: List<Int> = grid.plots.map(plot => plot.cell.bearing())
 const glances: List<Int> = List.filled_by(24, i => 15 * i)
 
 // How much the trees in the fan's draft are below the temperature that the aimer worries at.
@@ -28,7 +28,7 @@ fn need(night: Night, heading: Int, worry: Int) -> Int {
   var total = 0
   for i, tree in night.trees {
     if tree.temperature() < worry and tree.blossoms() > 0 {
-      total += (worry - tree.temperature()) * fan.draft(bearings[i])
+      total += (worry - tree.temperature()) * fan.draft(tree_bearings[i])
     }
   }
 
@@ -137,7 +137,7 @@ test "doing as the advice says, but letting go late, earns a star, and two at Ho
   expect stars(orchard.goals_for(mode), follow_advice(orchard, mode, slack)) >= least
 }
 
-test "single nights give the harvests that they did before there were springs" {
+test "the idler and the aimer get exactly these harvests from the five single nights" {
   expect orchards.map(it => play(it, :one_night, _ => false)) == [1614, 1307, 1191, 1727, 1111]
   expect orchards.map(it => aim(it, :one_night)) == [2295, 2136, 2030, 2291, 1937]
 }

@@ -7,7 +7,7 @@ import ./night { Night }
 // Two seconds of play.
 const reading_ticks = 40
 
-const bearings: List<Bearing> = grid.plots.map(plot => plot.cell.bearing())
+const tree_bearings: List<Bearing> = grid.plots.map(plot => plot.cell.bearing())
 
 // `since` is the tick at which the message came up.
 pub type Message {
@@ -53,7 +53,7 @@ pub fn Message.follow(edit self, night: Night) {
   claim if @advice == :wait { not is_frost }
   claim if @advice == :not_needed {
     every i, tree in night.trees {
-      not is_dying(tree, night) or night.fan.draft(bearings[i]) == 0
+      not is_dying(tree, night) or night.fan.draft(tree_bearings[i]) == 0
     }
   }
 

@@ -13,7 +13,7 @@ const dusk_mildness = 3 * degree / 2
 // Cold has been draining for this long when the night opens.
 const settling_ticks = 90
 
-const bearings: List<Bearing> = grid.cells.map(cell => cell.bearing())
+const cell_bearings: List<Bearing> = grid.cells.map(cell => cell.bearing())
 
 // `growth` says which night of a spring this is, and is none for a single night. `columns` goes
 // with `grid.cells` and `trees` with `grid.plots`. `holds` says, for each tick so far, whether the
@@ -115,7 +115,7 @@ pub fn Night.advance(edit self, is_held: Bool) {
   // stirred as hard as the fan blows there.
   claim if not old @is_over() {
     every i, still in in_still_air(old self) {
-      share = @fan.draft(bearings[i])
+      share = @fan.draft(cell_bearings[i])
       if share == 0 { @columns[i] == still } else { air.is_stirred(still, @columns[i], share) }
     }
   }
@@ -148,16 +148,16 @@ fn blow(edit columns: [Column], fan: Fan) {
   }
 
   claim every i, before in old columns {
-    air.is_stirred(before, columns[i], fan.draft(bearings[i]))
+    air.is_stirred(before, columns[i], fan.draft(cell_bearings[i]))
   }
 
   claim every i, before in old columns { columns[i].low >= before.low }
   claim every i, before in old columns {
     columns[i].low + columns[i].high == before.low + before.high
-      and (fan.draft(bearings[i]) > 0 or columns[i] == before)
+      and (fan.draft(cell_bearings[i]) > 0 or columns[i] == before)
   }
 
-  for i in 0..columns.size { columns[i].mix(fan.draft(bearings[i])) }
+  for i in 0..columns.size { columns[i].mix(fan.draft(cell_bearings[i])) }
 }
 
 // Each tree spends one tick at its own temperature.

@@ -71,7 +71,7 @@ test "every night opens with the warm layer warmer than all the air below it" {
   expect Night(orchard).columns.all(it => it.low <= it.high)
 }
 
-// The claims take `bearings` on trust, so this finds the draft from the cells' places alone. A
+// The claims take `cell_bearings` on trust, so this finds the draft from the cells' places alone. A
 // bearing is rounded to a whole degree, which leaves the draft's edge half a degree short of 28.
 test "a tick stirs just the cells that lie within 28 degrees of the fan's heading" {
   var night = Night(orchards[0])

@@ -58,7 +58,7 @@ test "a phone shows the marks at dusk and at night, and a draft to the east poin
   tab.resize(360, 740)
   tab.set_reduced_motion(true)
   tab.set_frame_rate(4)
-  tab.click(css(".nights span", text: "Black Frost"))
+  tab.click(css(".orchards span", text: "Black Frost"))
   wait(500ms)
   expect shown_marks(tab, orchards[4]) == ["N", "E", "S", "W"]
 

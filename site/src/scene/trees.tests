@@ -1,7 +1,7 @@
 import test_tabs { BrowserTab, TestColor, wait }
 import ../helpers {
-  camera_of, color_at, count_in_crown, is_peach, next_sunrise, open_spring, replay, save_spring,
-  spring_after, start_night,
+  camera_of, color_at, count_in_crown, is_peach, next_sunrise, open_spring, night_after,
+  save_spring, spring_after, start_night,
 }
 import ../rules/grid
 import ../rules/night { Night }
@@ -78,9 +78,9 @@ test "the canvas shows each living blossom, and then one peach for each" with te
   // A bud is only a few pixels across, so the last frames are drawn more finely.
   tab.resize(1280, 800, pixel_ratio: 2.0)
   wait(1s)
-  check_buds(tab, replay(orchards[0], [(71, false)]), color => is_blossom(color))
+  check_buds(tab, night_after(orchards[0], [(71, false)]), color => is_blossom(color))
   wait(7s)
-  check_buds(tab, replay(orchards[0], [(72, false)]), color => is_peach(color))
+  check_buds(tab, night_after(orchards[0], [(72, false)]), color => is_peach(color))
 }
 
 // This tree is on Home Hollow's knoll, and has all its blossoms until Petal Fall.

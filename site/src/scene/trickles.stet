@@ -15,13 +15,13 @@ const least_slope = 0.06
 pub type Trickles { paths: List<List<Patch>> }
 
 pub fn Trickles.new(orchard: Orchard) -> Trickles {
-  springs =
+  sources =
     List.filled_by(count, i => spot_at(137.508 * F64(i), rim * (F64(i) / F64(count)).sqrt()))
-  Trickles { paths: springs.map(spring => run_downhill(orchard, spring)) }
+  Trickles { paths: sources.map(source => run_downhill(orchard, source)) }
 }
 
-fn run_downhill(orchard: Orchard, spring: Point) -> List<Patch> {
-  var path = [Patch { x: spring.x, y: spring.y, meters: orchard.height(spring.x, spring.y) }].list()
+fn run_downhill(orchard: Orchard, source: Point) -> List<Patch> {
+  var path = [Patch { x: source.x, y: source.y, meters: orchard.height(source.x, source.y) }].list()
   for i in 0..12 {
     here = path[i]
     east = (here.meters - orchard.height(here.x + 0.01, here.y)) / 0.01
