@@ -1,7 +1,8 @@
 import test_tabs { BrowserTab, css, open_tab, wait }
 import ./helpers {
-  camera_of, color_at, count_in_crown, expect_in_view, expect_room_for, first_visit, is_icy,
-  is_pink, open_spring, play_night, save_spring, spring_after, start_night, text_of,
+  camera_of, chosen_orchard, color_at, count_in_crown, expect_in_view, expect_room_for, is_icy,
+  is_pink, open_page, open_spring, phone, play_night, save_spring, spring_after, start_night,
+  text_of,
 }
 import ./rules/grid
 import ./rules/orchard { orchards }
@@ -132,7 +133,7 @@ fn expect_clear_of_notice(tab: BrowserTab, parts: [Text]) {
 
 test "the notice that nothing could be saved stays, and covers none of a phone's buttons" {
   set_time_limit(10m)
-  tab = first_visit(360, 740)
+  tab = open_page(size: phone, has_touch: true)
   tab.tap("Whole spring")
   tab.set_storage_full(true)
   play_night(tab)
@@ -166,15 +167,10 @@ fn expect_clear_on_every_screen(tab: BrowserTab, parts: [Text]) {
 // Switching the sound is a save that can fail at any time.
 test "a notice covers no button, gauge or advice, whenever it comes and on any screen" {
   set_time_limit(6m)
-  tab = first_visit(360, 740, has_touch: each(true, false))
+  tab = open_page(size: phone, has_touch: each(true, false))
   tab.set_storage_full(true)
   tab.click("Sound")
-  expect_clear_on_every_screen(tab, [
-    "#scene",
-    ".orchards [aria-pressed=true]",
-    ".modes",
-    ".buttons",
-  ])
+  expect_clear_on_every_screen(tab, ["#scene", chosen_orchard, ".modes", ".buttons"])
   tab.click("Start the night")
   expect_clear_on_every_screen(tab, night_parts)
 

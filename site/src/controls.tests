@@ -1,5 +1,5 @@
 import test_tabs { BrowserTab, css, open_tab, wait }
-import ./helpers { night_after, start_night, text_of }
+import ./helpers { choose_orchard, night_after, open_page, start_night, text_of }
 import ./rules/orchard { orchards }
 import ./words
 
@@ -79,7 +79,7 @@ test "Space starts the night without holding the fan" {
 
 test "Space or a press on the orchard starts the night that was just chosen" {
   tab = open_tab("/")
-  tab.click(css(".orchards span", text: "Twin Bowls"))
+  choose_orchard(tab, "Twin Bowls")
   if each(true, false) { tab.press("space") } else { tab.click(css("#scene")) }
   expect text_of(tab, "h1, #clock") == "Twin Bowls|10:00 pm" and not is_blowing(tab)
 }
@@ -95,8 +95,7 @@ test "the keys that the pause menu lists work while it's open" {
 
 test "clicking and typing at random never breaks the page" {
   set_time_limit(3m)
-  tab = open_tab("/")
-  tab.set_frame_rate(4)
+  tab = open_page(is_calm: false)
   tab.run_random_steps(40)
 }
 
@@ -216,7 +215,7 @@ test "a paused night can be started over, or left for another" {
   expect text_of(tab, "h1, #clock, #warm-layer") == "Thin Blanket|10:00 pm|3.5°"
   tab.click("Pause")
   tab.click("Choose a night")
-  tab.click(css(".orchards span", text: "Black Frost"))
+  choose_orchard(tab, "Black Frost")
   tab.click("Start the night")
   expect text_of(tab, "h1, #clock, #warm-layer") == "Black Frost|10:00 pm|7.0°"
 }

@@ -1,8 +1,8 @@
 import json
 import test_tabs { BrowserTab, css, open_blank_tab, open_tab, wait }
 import ./helpers {
-  at_full_bloom, at_pink_bud, expect_in_view, expect_room_for, first_visit, is_in_view, open_spring,
-  save_spring, spring_after, text_of,
+  at_full_bloom, at_pink_bud, choose_orchard, chosen_orchard, expect_in_view, expect_room_for,
+  is_in_view, open_page, open_spring, phone, save_spring, spring_after, text_of,
 }
 import ./rules/orchard { orchards }
 
@@ -11,7 +11,7 @@ with test_tabs
 test "the goals are those of the chosen night, and each has its stars" {
   tab = open_tab("/")
   expect text_of(tab, ".goals li") == "1,900|2,025|2,250 peaches"
-  tab.click(css(".orchards span", text: "Black Frost"))
+  choose_orchard(tab, "Black Frost")
   expect text_of(tab, ".goals li") == "1,350|1,650|1,875 peaches"
   expect [1, 2, 3].map(n => tab.count(css(".goals li:nth-child({n}) .earned"))) == [1, 2, 3]
 }
@@ -20,7 +20,7 @@ test "the goals and the button that starts the night are in view without scrolli
   (width, height) = each((360, 740), (360, 640), (844, 390), (1366, 650))
   tab = open_tab("/")
   tab.resize(width, height)
-  tab.click(css(".orchards span", text: "Black Frost"))
+  choose_orchard(tab, "Black Frost")
   tab.scroll_by(css(".panel"), 0.0, -1000.0)
   panel = tab.bounding_box(css(".panel"))
   expect panel.y + panel.height <= F64(height)
@@ -114,7 +114,7 @@ test "all of each dusk is in view without scrolling, with the best as a number" 
     expect panel.y + panel.height <= F64(height) and not tab.overflows_horizontally(css(".panel"))
     expect ["h1", ".lead", ".modes", ".buttons"].all(part => is_in_view(tab, part, ".panel"))
     expect text_of(tab, ".orchards small") == best
-    expect is_in_view(tab, ".orchards small", ".orchards [aria-pressed=true]")
+    expect is_in_view(tab, ".orchards small", chosen_orchard)
     modes = tab.bounding_box(css(".modes"))
     expect tab.bounding_boxes(css(".orchards button")).all(button => not button.overlaps(modes))
 
@@ -124,11 +124,9 @@ test "all of each dusk is in view without scrolling, with the best as a number" 
   }
 }
 
-const chosen = ".orchards [aria-pressed=true]"
-
 // The chosen orchard, both ways to play, the goals and the buttons.
 fn expect_dusk_in_view(tab: BrowserTab) {
-  expect_in_view(tab, [chosen, ".modes", ".goals", "#start", "[aria-label=Sound]"])
+  expect_in_view(tab, [chosen_orchard, ".modes", ".goals", "#start", "[aria-label=Sound]"])
   if tab.is_visible("Start the spring over") { expect_in_view(tab, ["#start-over"]) }
 }
 
@@ -139,7 +137,7 @@ fn expect_orchards_in_view(tab: BrowserTab) {
 test "a first visit with a touch screen has the choices, the goals and how to hold in view" {
   set_time_limit(2m)
   (width, height) = each((360, 640), (360, 740), (375, 553))
-  tab = first_visit(width, height)
+  tab = open_page(size: (width, height), has_touch: true)
   expect text_of(tab, ".modes button, .goals li")
     == "One night|Whole spring|1,900|2,025|2,250 peaches"
   expect tab.has_text(css(".lead"), "Hold Space, or press on the orchard, to stop the fan")
@@ -158,12 +156,12 @@ test "a first visit with a touch screen has the choices, the goals and how to ho
 test "with a touch screen, a spring's later dusks have their night and all three buttons in view" {
   set_time_limit(3m)
   (width, height) = each((360, 740), (360, 640), (375, 553))
-  tab = first_visit(width, height)
+  tab = open_page(size: (width, height), has_touch: true)
   tab.tap("Whole spring")
   at_petal_fall = "Petal Fall, night 3 of 3 Frost point −1°. 1,796 blossoms left."
   for i, tonight in [at_full_bloom("1,870"), at_petal_fall] {
     save_spring(tab, "Home Hollow", spring_after(i + 1, orchards[0]))
-    expect text_of(tab, "{chosen} div span, .tonight") == "Home Hollow|{tonight}"
+    expect text_of(tab, "{chosen_orchard} div span, .tonight") == "Home Hollow|{tonight}"
     expect_in_view(tab, [".tonight", "#start-over"])
     expect_dusk_in_view(tab)
   }
@@ -171,20 +169,21 @@ test "with a touch screen, a spring's later dusks have their night and all three
 
 test "on a phone held sideways, the last orchard's dusk has its name and its night in view" {
   set_time_limit(3m)
-  tab = first_visit(844, 390, has_touch: each(true, false))
+  tab = open_page(size: (844, 390), has_touch: each(true, false))
   tab.click("Whole spring")
-  tab.click(css(".orchards span", text: "Black Frost"))
+  choose_orchard(tab, "Black Frost")
   save_spring(tab, "Black Frost", spring_after(1, orchards[4]))
   for _ in 0..2 {
-    expect text_of(tab, "{chosen} div span, .tonight") == "Black Frost|{at_full_bloom("1,459")}"
+    expect text_of(tab, "{chosen_orchard} div span, .tonight")
+      == "Black Frost|{at_full_bloom("1,459")}"
     expect_in_view(tab, [".tonight"])
     expect_dusk_in_view(tab)
     tab.reload()
   }
 
   for orchard in orchards[..4] {
-    tab.click(css(".orchards span", text: orchard.name))
-    expect text_of(tab, "{chosen} div span") == orchard.name
+    choose_orchard(tab, orchard.name)
+    expect text_of(tab, "{chosen_orchard} div span") == orchard.name
     expect_dusk_in_view(tab)
   }
 }
@@ -194,14 +193,14 @@ test "on a phone held sideways, the last orchard's dusk has its name and its nig
 test "every dusk of every orchard has all that it needs in view, on any phone" {
   set_time_limit(6m)
   (has_touch, orchard) = (each(true, false), orchards[each(0..5)])
-  tab = first_visit(360, 740, has_touch: has_touch)
+  tab = open_page(size: phone, has_touch: has_touch)
   entries = orchards.flat_map(it => [Text(it.name), "{it.name}, whole spring"])
   tab.store(
     :local,
     "records",
     json.object().put("best", Map.of(entries, it => (it, 2222))).finish(),
   )
-  tab.click(css(".orchards span", text: orchard.name))
+  choose_orchard(tab, orchard.name)
   expect tab.count(css(".orchards small")) == 5
   expect_dusk_fits_phones(tab)
   tab.click("Whole spring")
@@ -217,7 +216,7 @@ fn expect_dusk_fits_phones(tab: BrowserTab) {
     tab.resize(width, height)
     wait(250ms)
     var parts: List<Text> = [".modes", ".goals", ".buttons button"]
-    parts.push(if width == 360 { ".orchards button" } else { chosen })
+    parts.push(if width == 360 { ".orchards button" } else { chosen_orchard })
     parts.push(if tab.is_visible(css(".tonight")) { ".tonight" } else { ".lead" })
     if height == 740 { parts.push("h1, .lead, .story, #forecast") }
     expect_room_for(tab, parts.join(", "))
@@ -227,6 +226,6 @@ fn expect_dusk_fits_phones(tab: BrowserTab) {
 
 test "a laptop's dusk has all five orchards in view, whatever becomes of the forecast" {
   (width, height) = each((1280, 800), (1280, 720), (1366, 650))
-  tab = first_visit(width, height, has_touch: false)
+  tab = open_page(size: (width, height))
   expect_room_for(tab, "h1, .lead, .orchards button, .modes, .story, .goals, .buttons button")
 }

@@ -1,5 +1,5 @@
 import json
-import test_tabs { BoundingBox, BrowserTab, TestColor, css, open_blank_tab, open_tab, wait }
+import test_tabs { BoundingBox, BrowserTab, TestColor, css, open_blank_tab, wait }
 import ./rules/night { Night }
 import ./rules/orchard { Orchard }
 import ./rules/spring { Spring }
@@ -41,40 +41,45 @@ pub fn is_pink(color: TestColor) -> Bool {
   color.r > 190 and color.r > color.g + 20 and color.b > color.g
 }
 
+pub const phone = (360, 740)
+
 // At four frames a second, each frame is five ticks. A calm page has no flying petals or streaks,
 // which could land on a pixel that a test reads.
-pub fn start_night(name: Str = "Home Hollow", is_calm: Bool = false) -> BrowserTab {
-  tab = open_tab("/")
+pub fn open_page(
+  size: (Int, Int) = (1280, 800),
+  has_touch: Bool = false,
+  is_calm: Bool = true,
+) -> BrowserTab {
+  tab = open_blank_tab()
+  if has_touch { tab.add_touch_screen() }
+  tab.resize(size.0, size.1)
   tab.set_reduced_motion(is_calm)
   tab.set_frame_rate(4)
-  tab.click(css(".orchards span", text: name))
+  tab.visit("/")
+  tab
+}
+
+pub const chosen_orchard = ".orchards [aria-pressed=true]"
+
+pub fn choose_orchard(tab: BrowserTab, name: Str) { tab.click(css(".orchards span", text: name)) }
+
+pub fn choose_spring(tab: BrowserTab, name: Str) {
+  tab.click("Whole spring")
+  choose_orchard(tab, name)
+}
+
+pub fn start_night(name: Str = "Home Hollow", is_calm: Bool = false) -> BrowserTab {
+  tab = open_page(is_calm: is_calm)
+  choose_orchard(tab, name)
   tab.click("Start the night")
   tab
 }
 
-pub fn choose_spring(tab: BrowserTab, name: Str) {
-  tab.click("Whole spring")
-  tab.click(css(".orchards span", text: name))
-}
-
-// Opens a calm page at the dusk that the orchard's spring has reached. It's on a phone, whose small
-// canvas is the quickest to paint.
+// Opens the dusk that the orchard's spring has reached. It's on a phone, whose small canvas is the
+// quickest to paint.
 pub fn open_spring(name: Str = "Home Hollow") -> BrowserTab {
-  tab = open_tab("/")
-  tab.resize(360, 740)
-  tab.set_reduced_motion(true)
-  tab.set_frame_rate(4)
+  tab = open_page(size: phone)
   choose_spring(tab, name)
-  tab
-}
-
-pub fn first_visit(width: Int, height: Int, has_touch: Bool = true) -> BrowserTab {
-  tab = open_blank_tab()
-  if has_touch { tab.add_touch_screen() }
-  tab.resize(width, height)
-  tab.set_reduced_motion(true)
-  tab.set_frame_rate(4)
-  tab.visit("/")
   tab
 }
 

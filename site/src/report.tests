@@ -1,6 +1,6 @@
 import test_tabs { BrowserTab, css, wait }
 import ./helpers {
-  at_full_bloom, is_in_view, next_sunrise, open_spring, play_night, night_after, save_spring,
+  at_full_bloom, is_in_view, next_sunrise, night_after, open_spring, play_night, save_spring,
   spring_after, start_night, text_of,
 }
 import ./rules/grid

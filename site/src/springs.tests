@@ -1,7 +1,7 @@
 import test_tabs { css, open_tab, wait }
 import ./helpers {
-  at_full_bloom, at_pink_bud, choose_spring, next_sunrise, open_spring, play_night, save_spring,
-  spring_after, text_of,
+  at_full_bloom, at_pink_bud, choose_orchard, choose_spring, chosen_orchard, next_sunrise,
+  open_spring, play_night, save_spring, spring_after, text_of,
 }
 import ./rules/orchard { orchards }
 
@@ -99,9 +99,9 @@ test "restarting or leaving an unfinished night drops only that night" with test
   expect text_of(tab, "h1, #clock, #blossoms") == "Home Hollow Full Bloom|10:00 pm|1,870"
   tab.click("Pause")
   tab.click("Choose a night")
-  tab.click(css(".orchards span", text: "Dry Creek"))
+  choose_orchard(tab, "Dry Creek")
   expect text_of(tab, ".tonight") == at_pink_bud
-  tab.click(css(".orchards span", text: "Home Hollow"))
+  choose_orchard(tab, "Home Hollow")
   expect text_of(tab, ".tonight") == at_full_bloom("1,870")
 }
 
@@ -204,7 +204,7 @@ test "two springs go on at once, and starting one over leaves the other" with te
   tab.click("Start the spring over")
   tab.click("Start over")
   tab.reload()
-  expect text_of(tab, ".orchards [aria-pressed=true], .tonight") == "Thin Blanket|{at_pink_bud}"
+  expect text_of(tab, "{chosen_orchard}, .tonight") == "Thin Blanket|{at_pink_bud}"
   choose_spring(tab, "Dry Creek")
   expect text_of(tab, ".tonight") == at_full_bloom("1,663")
 }

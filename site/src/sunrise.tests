@@ -1,6 +1,7 @@
 import test_tabs { css, wait }
 import ./helpers {
-  camera_of, color_at, count_in_crown, is_icy, is_peach, is_pink, night_after, start_night, text_of,
+  camera_of, chosen_orchard, color_at, count_in_crown, is_icy, is_peach, is_pink, night_after,
+  start_night, text_of,
 }
 import ./scene/camera { Point }
 
@@ -40,7 +41,7 @@ test "a night left alone ripens on the knoll only, and doesn't replace a better 
   tab.click("Next night")
   wait(250ms)
   expect count_in_crown(tab, orchards[1], Point { x: -5.0, y: -3.0 }, is_pink) > 10
-  expect text_of(tab, ".orchards [aria-pressed=true]") == "Twin Bowls"
+  expect text_of(tab, chosen_orchard) == "Twin Bowls"
   expect text_of(tab, ".orchards small") == "2,132" and tab.count(css(".orchards .earned")) == 2
 }
 

@@ -1,5 +1,5 @@
 import test_tabs { BrowserTab, css, wait }
-import ./helpers { open_spring, night_after, save_spring, spring_after, start_night, text_of }
+import ./helpers { night_after, open_spring, save_spring, spring_after, start_night, text_of }
 import ./rules/orchard { orchards }
 
 with test_tabs

@@ -1,5 +1,5 @@
-import test_tabs { BrowserTab, css, open_tab, wait }
-import ../helpers { camera_of, canvas_sizes, color_at }
+import test_tabs { BrowserTab, wait }
+import ../helpers { camera_of, canvas_sizes, choose_orchard, color_at, open_page, phone }
 import ../rules/grid
 import ../rules/orchard { orchards }
 
@@ -54,11 +54,8 @@ fn shown_marks(tab: BrowserTab, orchard: Orchard) -> List<Text> {
 test "a phone shows the marks at dusk and at night, and a draft to the east points at the E"
     with test_tabs {
   set_time_limit(2m)
-  tab = open_tab("/")
-  tab.resize(360, 740)
-  tab.set_reduced_motion(true)
-  tab.set_frame_rate(4)
-  tab.click(css(".orchards span", text: "Black Frost"))
+  tab = open_page(size: phone)
+  choose_orchard(tab, "Black Frost")
   wait(500ms)
   expect shown_marks(tab, orchards[4]) == ["N", "E", "S", "W"]
 

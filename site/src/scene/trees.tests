@@ -1,6 +1,6 @@
 import test_tabs { BrowserTab, TestColor, wait }
 import ../helpers {
-  camera_of, color_at, count_in_crown, is_peach, next_sunrise, open_spring, night_after,
+  camera_of, color_at, count_in_crown, is_peach, next_sunrise, night_after, open_spring,
   save_spring, spring_after, start_night,
 }
 import ../rules/grid
