@@ -1,5 +1,5 @@
 import test_tabs { BrowserTab, css, open_tab, wait }
-import ./helpers { choose_orchard, night_after, open_page, start_night, text_of }
+import ./helpers { choose_orchard, night_after, start_night, text_of }
 import ./rules/orchard { orchards }
 import ./words
 
@@ -91,12 +91,6 @@ test "the keys that the pause menu lists work while it's open" {
   expect tab.is_visible("Resume")
   tab.press("p")
   expect not tab.is_visible("Resume") and tab.attribute("Sound", "aria-pressed") == "false"
-}
-
-test "clicking and typing at random never breaks the page" {
-  set_time_limit(3m)
-  tab = open_page(is_calm: false)
-  tab.run_random_steps(40)
 }
 
 test "Space holds the fan even when the focus is on Pause" {

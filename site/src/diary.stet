@@ -6,7 +6,7 @@ import ./rules/harvest { Crop }
 import ./rules/night { Night }
 import ./words
 
-fn scale_for(night: Night) -> Scale { Scale.around(night.weather.frost_point, 7.5, 4.0) }
+pub fn scale_for(night: Night) -> Scale { Scale.around(night.weather.frost_point, 7.5, 4.0) }
 
 pub view Diary(crops: [Crop], night: Night, alone: Night, edit chosen: Int) {
   (crop, scale) = (crops[@chosen], scale_for(night))
@@ -53,7 +53,7 @@ pub view Diary(crops: [Crop], night: Night, alone: Night, edit chosen: Int) {
 }
 
 // The tick at which each hold began, and the one at which it ended.
-fn spells(holds: [Bool]) -> List<(Int, Int)> {
+pub fn spells(holds: [Bool]) -> List<(Int, Int)> {
   var found = List<(Int, Int)>()
   for tick, is_held in holds {
     if not is_held { continue }

@@ -1,4 +1,4 @@
-// Each of these looks at both sides of a size at which the layout changes.
+// How the page is laid out, on both sides of each size at which that changes.
 import test_tabs { BrowserTab, css, open_tab }
 import ./helpers { start_night }
 
@@ -54,4 +54,17 @@ test "a lower window's night loses the key, then puts the gauges in a row, then 
   expect second_of(tab, ".gauges > div", 800, 560) == :beside
   expect shows(tab, "#forecast", 800, 381) and not shows(tab, "#forecast", 800, 380)
   expect shows(tab, "#forecast", 360, 701) and not shows(tab, "#forecast", 360, 700)
+}
+
+test "on a phone, held either way, the orchard and the button are both in view" {
+  (width, height) = each((360, 640), (844, 390))
+  tab = open_tab("/")
+  tab.resize(width, height)
+  for button in ["Start the night", "Hold to blow"] {
+    (box, scene) = (tab.bounding_box(button), tab.bounding_box(css("#scene")))
+    expect box.y + box.height <= F64(height) and not box.overlaps(scene) and scene.height > 250.0
+    expect not tab.overflows_horizontally(css("html"))
+    expect not tab.overflows_horizontally(css(".panel"))
+    tab.click(button)
+  }
 }

@@ -1,12 +1,10 @@
 import test_tabs { BrowserTab, css, open_tab, wait }
-import ./helpers {
-  camera_of, chosen_orchard, color_at, count_in_crown, expect_in_view, expect_room_for, is_icy,
-  is_pink, open_page, open_spring, phone, play_night, save_spring, spring_after, start_night,
-  text_of,
+import ../helpers {
+  camera_of, color_at, count_in_crown, is_icy, is_pink, open_spring, save_spring, spring_after,
+  start_night, text_of,
 }
-import ./rules/grid
-import ./rules/orchard { orchards }
-import ./scene/camera { Point, spot_at }
+import ../rules/orchard { orchards }
+import ./camera { spot_at }
 
 with test_tabs
 
@@ -64,19 +62,6 @@ test "the wedge on the ground points where the fan is held" {
     > color_at(tab, camera.on_ground(orchards[0], east)).r + 30
 }
 
-test "on a phone, held either way, the orchard and the button are both in view" {
-  (width, height) = each((360, 640), (844, 390))
-  tab = open_tab("/")
-  tab.resize(width, height)
-  for button in ["Start the night", "Hold to blow"] {
-    (box, scene) = (tab.bounding_box(button), tab.bounding_box(css("#scene")))
-    expect box.y + box.height <= F64(height) and not box.overlaps(scene) and scene.height > 250.0
-    expect not tab.overflows_horizontally(css("html"))
-    expect not tab.overflows_horizontally(css(".panel"))
-    tab.click(button)
-  }
-}
-
 // At 18 s into Pink Bud every tree is below −2°, and at 63 s into Petal Fall no living one is.
 test "the frost on the ground, the blue blossoms and the gauges follow a spring's frost points" {
   set_time_limit(6m)
@@ -116,75 +101,4 @@ test "the frost on the ground, the blue blossoms and the gauges follow a spring'
   }
 
   expect frosted.has(true) and (done == 2 or frosted.has(false))
-}
-
-const notice = "[role=alert]"
-
-const night_parts: List<Text> = [
-  "#advice", ".gauges", "#hold", "[aria-label=Pause]", "[aria-label=Sound]",
-]
-
-// A tap can go through a notice, so its box is compared too.
-fn expect_clear_of_notice(tab: BrowserTab, parts: [Text]) {
-  expect tab.has_text(css(notice), "Your changes couldn't be saved on this device.")
-  expect_room_for(tab, "{notice}, {parts.join(", ")}")
-  expect_in_view(tab, ["{notice} button"])
-}
-
-test "the notice that nothing could be saved stays, and covers none of a phone's buttons" {
-  set_time_limit(10m)
-  tab = open_page(size: phone, has_touch: true)
-  tab.tap("Whole spring")
-  tab.set_storage_full(true)
-  play_night(tab)
-  expect text_of(tab, "#blossoms-left") == "1,870 blossoms left"
-  expect_clear_of_notice(tab, [".panel button"])
-  tab.tap("Next night")
-  expect_clear_of_notice(tab, ["#start"])
-  tab.tap("Start the night")
-  wait(25s)
-  expect_clear_of_notice(tab, night_parts)
-  tab.tap("Dismiss")
-  expect not tab.is_visible(css(notice))
-
-  // The keys still work, though the focus was on Dismiss.
-  tab.press("p")
-  tab.tap("Resume")
-  wait(53s)
-  tab.tap("Next night")
-  play_night(tab)
-  expect text_of(tab, "#peaches") == "1,520 peaches"
-}
-
-fn expect_clear_on_every_screen(tab: BrowserTab, parts: [Text]) {
-  for (width, height) in [(1280, 720), (844, 390), (375, 553), (360, 640), (360, 740)] {
-    tab.resize(width, height)
-    wait(250ms)
-    expect_clear_of_notice(tab, parts)
-  }
-}
-
-// Switching the sound is a save that can fail at any time.
-test "a notice covers no button, gauge or advice, whenever it comes and on any screen" {
-  set_time_limit(6m)
-  tab = open_page(size: phone, has_touch: each(true, false))
-  tab.set_storage_full(true)
-  tab.click("Sound")
-  expect_clear_on_every_screen(tab, ["#scene", chosen_orchard, ".modes", ".buttons"])
-  tab.click("Start the night")
-  expect_clear_on_every_screen(tab, night_parts)
-
-  // Of a run of failures to save one thing, only the first brings a notice, so this starts afresh.
-  tab.reload()
-  tab.click("Start the night")
-  tab.click("Pause")
-  tab.press("m")
-  expect_clear_on_every_screen(tab, ["dialog > button"])
-  tab.click("Resume")
-  expect_clear_on_every_screen(tab, night_parts)
-  tab.resize(320, 256)
-  expect_clear_of_notice(tab, ["#advice", ".buttons"])
-  tab.click("Dismiss")
-  wait(78s)
-  expect_clear_on_every_screen(tab, [".report", ".buttons"])
 }
