@@ -1,8 +1,8 @@
 import json
 import test_tabs { BrowserTab, css, open_blank_tab, open_tab, wait }
 import ./helpers {
-  at_full_bloom, at_pink_bud, choose_orchard, chosen_orchard, expect_in_view, expect_room_for,
-  is_in_view, open_page, open_spring, phone, save_spring, spring_after, text_of,
+  at_full_bloom, at_pink_bud, choose_orchard, chosen_orchard, expect_boxes_clear, expect_in_view,
+  is_box_inside, open_page, open_spring, phone, save_spring, spring_after, text_of,
 }
 import ./rules/orchard { orchards }
 
@@ -24,7 +24,7 @@ test "the goals and the button that starts the night are in view without scrolli
   tab.scroll_by(css(".panel"), 0.0, -1000.0)
   panel = tab.bounding_box(css(".panel"))
   expect panel.y + panel.height <= F64(height)
-  expect ["h1", ".goals", "#start"].all(part => is_in_view(tab, part, ".panel"))
+  expect ["h1", ".goals", "#start"].all(part => is_box_inside(tab, part, ".panel"))
 
   // The goals cover none of the nights, or the story either if there's room. A phone that's on its
   // side has to scroll the list.
@@ -40,7 +40,7 @@ fn expect_choices_in_view(tab: BrowserTab) {
   var bottom = 0.0
   for part in [".modes", ".goals", "#start"] {
     box = tab.bounding_box(css(part))
-    expect is_in_view(tab, part, ".panel") and box.y >= bottom
+    expect is_box_inside(tab, part, ".panel") and box.y >= bottom
     bottom = box.y + box.height
   }
 
@@ -52,14 +52,14 @@ test "on a phone held sideways, each dusk has both ways to play in view, whereve
   tab = open_blank_tab()
   tab.resize(844, 390)
   tab.visit("/")
-  expect is_in_view(tab, "h1", ".panel")
+  expect is_box_inside(tab, "h1", ".panel")
   expect_choices_in_view(tab)
   tab.click("Whole spring")
   for done in 0..3 {
     save_spring(tab, "Home Hollow", spring_after(done, orchards[0]))
     tab.reload()
     expect text_of(tab, ".tonight").contains("night {done + 1} of 3")
-    expect is_in_view(tab, "h1", ".panel")
+    expect is_box_inside(tab, "h1", ".panel")
     expect_choices_in_view(tab)
     tab.scroll_by(css(".orchards"), 0.0, 1000.0)
     expect_choices_in_view(tab)
@@ -112,9 +112,9 @@ test "all of each dusk is in view without scrolling, with the best as a number" 
     tab.scroll_by(css(".panel"), 0.0, -1000.0)
     panel = tab.bounding_box(css(".panel"))
     expect panel.y + panel.height <= F64(height) and not tab.overflows_horizontally(css(".panel"))
-    expect ["h1", ".lead", ".modes", ".buttons"].all(part => is_in_view(tab, part, ".panel"))
+    expect ["h1", ".lead", ".modes", ".buttons"].all(part => is_box_inside(tab, part, ".panel"))
     expect text_of(tab, ".orchards small") == best
-    expect is_in_view(tab, ".orchards small", chosen_orchard)
+    expect is_box_inside(tab, ".orchards small", chosen_orchard)
     modes = tab.bounding_box(css(".modes"))
     expect tab.bounding_boxes(css(".orchards button")).all(button => not button.overlaps(modes))
 
@@ -219,7 +219,7 @@ fn expect_dusk_fits_phones(tab: BrowserTab) {
     parts.push(if width == 360 { ".orchards button" } else { chosen_orchard })
     parts.push(if tab.is_visible(css(".tonight")) { ".tonight" } else { ".lead" })
     if height == 740 { parts.push("h1, .lead, .story, #forecast") }
-    expect_room_for(tab, parts.join(", "))
+    expect_boxes_clear(tab, parts.join(", "))
     expect not tab.overflows_horizontally(css(".panel, .scrolls, .orchards, .panel button"))
   }
 }
@@ -227,5 +227,5 @@ fn expect_dusk_fits_phones(tab: BrowserTab) {
 test "a laptop's dusk has all five orchards in view, whatever becomes of the forecast" {
   (width, height) = each((1280, 800), (1280, 720), (1366, 650))
   tab = open_page(size: (width, height))
-  expect_room_for(tab, "h1, .lead, .orchards button, .modes, .story, .goals, .buttons button")
+  expect_boxes_clear(tab, "h1, .lead, .orchards button, .modes, .story, .goals, .buttons button")
 }

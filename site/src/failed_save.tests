@@ -1,7 +1,7 @@
 // The notice that nothing could be saved.
 import test_tabs { BrowserTab, css, wait }
 import ./helpers {
-  chosen_orchard, expect_in_view, expect_room_for, open_page, phone, play_night, text_of,
+  chosen_orchard, expect_boxes_clear, expect_in_view, open_page, phone, play_night, text_of,
 }
 
 with test_tabs
@@ -15,7 +15,7 @@ const night_parts: List<Text> = [
 // A tap can go through a notice, so its box is compared too.
 fn expect_clear_of_notice(tab: BrowserTab, parts: [Text]) {
   expect tab.has_text(css(notice), "Your changes couldn't be saved on this device.")
-  expect_room_for(tab, "{notice}, {parts.join(", ")}")
+  expect_boxes_clear(tab, "{notice}, {parts.join(", ")}")
   expect_in_view(tab, ["{notice} button"])
 }
 

@@ -1,45 +1,11 @@
+// The tests' helpers, which work the page, run the rules alone, read the canvas, and ask what's in
+// view.
 import json
 import test_tabs { BoundingBox, BrowserTab, TestColor, css, open_blank_tab, wait }
 import ./rules/night { Night }
 import ./rules/orchard { Orchard }
 import ./rules/spring { Spring }
 import ./scene/camera { Camera, Point }
-
-// The canvas's size on phones held either way, at dusk and at night, and on larger screens.
-pub const canvas_sizes = [
-  (320.0, 250.0), (360.0, 280.0), (360.0, 326.0), (360.0, 395.0), (412.0, 570.0), (368.0, 360.0),
-  (572.0, 390.0), (768.0, 680.0), (998.0, 650.0), (1552.0, 1080.0),
-]
-
-pub fn camera_of(tab: BrowserTab) -> Camera {
-  box = tab.bounding_box(css("#scene"))
-  Camera(box.width, box.height)
-}
-
-pub fn color_at(tab: BrowserTab, point: Point) -> TestColor {
-  tab.color_at(css("#scene"), point.x, point.y)
-}
-
-// How many of 21 points in the crown of the tree at this spot have a color that passes the test.
-pub fn count_in_crown(
-  tab: BrowserTab,
-  orchard: Orchard,
-  spot: Point,
-  passes: fn(TestColor) -> Bool,
-) -> Int {
-  camera = camera_of(tab)
-  foot = camera.on_ground(orchard, spot)
-  List
-    .filled_by(21, i => Point {
-      x: foot.x + 0.13 * F64(i % 7 - 3) * camera.scale,
-      y: foot.y - (0.75 + 0.17 * F64(i / 7)) * camera.scale,
-    })
-    .count(point => passes(color_at(tab, point)))
-}
-
-pub fn is_pink(color: TestColor) -> Bool {
-  color.r > 190 and color.r > color.g + 20 and color.b > color.g
-}
 
 pub const phone = (360, 740)
 
@@ -140,12 +106,49 @@ pub fn spring_after(nights: Int, orchard: Orchard, is_in_rhythm: Bool = false) -
   spring
 }
 
+// The canvas's size on phones held either way, at dusk and at night, and on larger screens.
+pub const canvas_sizes = [
+  (320.0, 250.0), (360.0, 280.0), (360.0, 326.0), (360.0, 395.0), (412.0, 570.0), (368.0, 360.0),
+  (572.0, 390.0), (768.0, 680.0), (998.0, 650.0), (1552.0, 1080.0),
+]
+
+pub fn camera_of(tab: BrowserTab) -> Camera {
+  box = tab.bounding_box(css("#scene"))
+  Camera(box.width, box.height)
+}
+
+pub fn color_at(tab: BrowserTab, point: Point) -> TestColor {
+  tab.color_at(css("#scene"), point.x, point.y)
+}
+
+// How many of 21 points in the crown of the tree at this spot have a color that passes the test.
+pub fn count_in_crown(
+  tab: BrowserTab,
+  orchard: Orchard,
+  spot: Point,
+  passes: fn(TestColor) -> Bool,
+) -> Int {
+  camera = camera_of(tab)
+  foot = camera.on_ground(orchard, spot)
+  List
+    .filled_by(21, i => Point {
+      x: foot.x + 0.13 * F64(i % 7 - 3) * camera.scale,
+      y: foot.y - (0.75 + 0.17 * F64(i / 7)) * camera.scale,
+    })
+    .count(point => passes(color_at(tab, point)))
+}
+
+pub fn is_pink(color: TestColor) -> Bool {
+  color.r > 190 and color.r > color.g + 20 and color.b > color.g
+}
+
 pub fn is_peach(color: TestColor) -> Bool { color.r > 200 and color.r > color.g > color.b + 30 }
 
 pub fn is_icy(color: TestColor) -> Bool { color.b > 220 and color.b > color.r + 90 }
 
-// Whether all of the element shows through the box that scrolls it.
-pub fn is_in_view(tab: BrowserTab, selector: Str, within: Str) -> Bool {
+// This is the weakest of three ways to ask whether a part can be seen. It compares just two boxes,
+// so something else may still cover the part or cut it off.
+pub fn is_box_inside(tab: BrowserTab, selector: Str, within: Str) -> Bool {
   is_inside(tab.bounding_box(css(selector)), tab.bounding_box(css(within)))
 }
 
@@ -156,8 +159,22 @@ fn is_inside(box: BoundingBox, frame: BoundingBox) -> Bool {
     and box.y + box.height <= frame.y + frame.height
 }
 
-// Each part has to be whole, uncovered and there without scrolling. Pointing at a place fails if
-// something else is there, and moves the part if it had to be scrolled to.
+// This is stronger, and quick enough for many layouts. No two of the parts overlap, and each is
+// inside every box of the panel that might scroll it or cut it off.
+pub fn expect_boxes_clear(tab: BrowserTab, parts: Str) {
+  boxes = tab.bounding_boxes(css(parts))
+  for i, box in boxes { expect boxes[..i].filter(other => other.overlaps(box)) == [] }
+  for frame in [".game", ".panel", ".scrolls", ".orchards"] {
+    inner = css("{frame} :is({parts})")
+    if not tab.is_visible(inner) { continue }
+    room = tab.bounding_box(css(frame))
+    expect (frame, tab.bounding_boxes(inner).filter(box => not is_inside(box, room))) == (frame, [])
+  }
+}
+
+// This is the strongest, and it's slow. Each part is whole, covered by nothing at all, and there
+// without scrolling. Pointing at a place fails if something else is there, and moves the part if it
+// had to be scrolled to.
 pub fn expect_in_view(tab: BrowserTab, selectors: [Str]) {
   for selector in selectors {
     box = tab.bounding_box(css(selector))
@@ -172,18 +189,5 @@ pub fn expect_in_view(tab: BrowserTab, selectors: [Str]) {
     }
 
     expect (selector, tab.bounding_box(css(selector))) == (selector, box)
-  }
-}
-
-// Pointing is slow, so a test of many layouts goes by the boxes. No two parts overlap, and each is
-// inside every box that might scroll it or cut it off.
-pub fn expect_room_for(tab: BrowserTab, parts: Str) {
-  boxes = tab.bounding_boxes(css(parts))
-  for i, box in boxes { expect boxes[..i].filter(other => other.overlaps(box)) == [] }
-  for frame in [".game", ".panel", ".scrolls", ".orchards"] {
-    inner = css("{frame} :is({parts})")
-    if not tab.is_visible(inner) { continue }
-    room = tab.bounding_box(css(frame))
-    expect (frame, tab.bounding_boxes(inner).filter(box => not is_inside(box, room))) == (frame, [])
   }
 }

@@ -1,6 +1,6 @@
 import test_tabs { BrowserTab, css, wait }
 import ./helpers {
-  at_full_bloom, is_in_view, next_sunrise, night_after, open_spring, play_night, save_spring,
+  at_full_bloom, is_box_inside, next_sunrise, night_after, open_spring, play_night, save_spring,
   spring_after, start_night, text_of,
 }
 import ./rules/grid
@@ -157,7 +157,7 @@ fn check_maps_and_chart_fit(tab: BrowserTab, frost_point: Int = -2) {
   for part in [
     ".report > header", "[role=tablist]", "#harvest-map", "#cold-map", "#diary", "#diary .hours",
   ] {
-    expect is_in_view(tab, part, ".report")
+    expect is_box_inside(tab, part, ".report")
   }
 
   // Each temperature is written beside its own level, on a chart from 7.5° above the frost point to
@@ -181,7 +181,8 @@ fn check_taps(tab: BrowserTab, width: Int, height: Int) {
       tab.scroll_by(css(".report"), 0.0, turn)
       tab.tap(css("{map} .tree:nth-of-type({tree + 1})"))
       expect tab.value("Tree") == "{tree}"
-      expect is_in_view(tab, "#diary", ".report") and is_in_view(tab, "#diary .hours", ".report")
+      expect is_box_inside(tab, "#diary", ".report")
+        and is_box_inside(tab, "#diary .hours", ".report")
       expect tab.bounding_boxes(css("#diary .mark")).all(mark => mark.x + mark.width <= F64(width))
     }
   }
@@ -195,7 +196,7 @@ fn check_ledger_fits(tab: BrowserTab, survivors: Str = "Peaches") {
   // Sorting adds an arrow to a heading, and brings other figures to the top.
   for column in 1..=4 {
     tab.click(css(".ledger th:nth-child({column}) button"))
-    expect is_in_view(tab, ".ledger th:nth-child({column})", ".report")
+    expect is_box_inside(tab, ".ledger th:nth-child({column})", ".report")
     expect not tab.overflows_horizontally(css(".ledger th:nth-child({column}) button > span"))
     expect not tab.overflows_horizontally(css(".ledger [aria-rowindex='2'] td:nth-child({column})"))
     expect ["html", ".report", ".ledger > div"].all(box => not tab.overflows_horizontally(css(box)))
@@ -275,7 +276,7 @@ test "the third sunrise has the peaches, beside the cold of whichever night is p
   ]
   expect tab.attribute(css(".score .stars"), "aria-label") == "0 of 3 stars"
   expect text_of(tab, "#shown-night [aria-pressed=true]") == "Petal Fall" and mentions_peaches(tab)
-  expect ["#shown-night", "#harvest-map"].all(part => is_in_view(tab, part, ".report"))
+  expect ["#shown-night", "#harvest-map"].all(part => is_box_inside(tab, part, ".report"))
     and not tab.overflows_horizontally(css(".report"))
   check_taps(tab, 360, 740)
 
