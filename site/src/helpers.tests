@@ -75,6 +75,10 @@ pub fn at_full_bloom(blossoms: Str) -> Text {
   "Full Bloom, night 2 of 3 Frost point −2°. {blossoms} blossoms left."
 }
 
+pub fn at_petal_fall(blossoms: Str) -> Text {
+  "Petal Fall, night 3 of 3 Frost point −1°. {blossoms} blossoms left."
+}
+
 pub fn text_of(tab: BrowserTab, selector: Str) -> Text { tab.texts(css(selector)).join("|") }
 
 // Runs the rules alone, for spells of so many seconds with the fan held or not.

@@ -1,7 +1,7 @@
 import test_tabs { css, open_tab, wait }
 import ./helpers {
-  at_full_bloom, at_pink_bud, choose_orchard, choose_spring, chosen_orchard, next_sunrise,
-  open_spring, play_night, save_spring, spring_after, text_of,
+  at_full_bloom, at_petal_fall, at_pink_bud, choose_orchard, choose_spring, chosen_orchard,
+  next_sunrise, open_spring, play_night, save_spring, spring_after, text_of,
 }
 import ./rules/orchard { orchards }
 
@@ -198,8 +198,7 @@ test "two springs go on at once, and starting one over leaves the other" with te
     == "Dry Creek|Spring: night 2|Thin Blanket|Spring: night 3"
   tab.click("Start the spring over")
   tab.press("escape")
-  expect text_of(tab, ".tonight")
-    == "Petal Fall, night 3 of 3 Frost point −1°. 1,532 blossoms left."
+  expect text_of(tab, ".tonight") == at_petal_fall("1,532")
 
   tab.click("Start the spring over")
   tab.click("Start over")
