@@ -4,11 +4,13 @@ import ./game
 import ./rules/grid
 import ./rules/harvest { Crop }
 import ./rules/night { Night }
+import ./rules/season { Comparison }
 import ./words
 
 pub fn scale_for(night: Night) -> Scale { Scale.around(night.weather.frost_point, 7.5, 4.0) }
 
-pub view Diary(crops: [Crop], night: Night, alone: Night, edit chosen: Int) {
+pub view Diary(crops: [Crop], shown: Comparison, edit chosen: Int) {
+  night = shown.played
   (crop, scale) = (crops[@chosen], scale_for(night))
 
   <figure id="diary">
@@ -46,7 +48,7 @@ pub view Diary(crops: [Crop], night: Night, alone: Night, edit chosen: Int) {
           height={scale.top - scale.bottom}
         />
       }
-      <Line class="alone" temperatures={alone.trees[@chosen].readings} spacing={1}/>
+      <Line class="alone" temperatures={shown.left_alone.trees[@chosen].readings} spacing={1}/>
       <Line class="actual" temperatures={night.trees[@chosen].readings} spacing={1}/>
     </Chart>
   </figure>

@@ -66,7 +66,7 @@ pub view Dusk() {
   <div class="buttons">
     <Goals goals={game.goals}/>
     <button id="start" class="primary" autofocus on.click={game.start()}>"Start the night"</button>
-    if game.spring is some(spring) and spring.is_under_way() {
+    if game.season.spring is some(spring) and spring.is_under_way() {
       <button id="start-over" on.click={ask_to_start_over(game.night.orchard.name)}>
         "Start the spring over"
       </button>

@@ -3,9 +3,8 @@ import storage
 import ./records
 import ./rules/harvest { pick }
 import ./rules/message { Message }
-import ./rules/night { Night }
 import ./rules/orchard { Mode, Orchard, orchards }
-import ./rules/spring { Spring }
+import ./rules/season { Season }
 import ./springs
 
 // A night takes 72 seconds to play.
@@ -19,19 +18,9 @@ pub type Phase = dusk | night | paused | ripening | morning
 pub type Grip = key(Text) | pointer(Int)
 
 pub var phase = Phase.dusk
-pub var night = Night(orchards[0])
+pub var season = Season.one_night(orchards[0])
+pub live night = @season.tonight().played
 pub var message = Message(@night)
-
-// The same night with nobody touching the fan, tonight or earlier in the spring, to compare with at
-// sunrise.
-pub var left_alone = Night(orchards[0])
-
-// The spring as it was saved at this night's dusk. It's none for a single night.
-pub var spring: Spring? = none
-
-// That spring's finished nights, as they were played and as they'd have been if left alone.
-pub var earlier = List<Night>()
-pub var earlier_alone = List<Night>()
 
 // This turns false at sunrise if the saved spring is no longer that one.
 pub var does_count = true
@@ -45,27 +34,17 @@ var grips = Set<Grip>()
 pub var ripeness = 0.0
 pub var is_new_best = false
 
-pub live mode: Mode = if @spring is none { :one_night } else { :whole_spring }
+pub live mode: Mode = if @season.spring is none { :one_night } else { :whole_spring }
 pub live goals = @night.orchard.goals_for(@mode)
 pub live peaches: Int? = if @does_count { pick(@night) } else { none }
 pub live is_held = not @grips.is_empty()
 
 pub fn choose(orchard: Orchard, mode: Mode) {
   if mode == :one_night {
-    @spring = none
-    @night = Night(orchard)
-    @left_alone = @night
-    @earlier = []
-    @earlier_alone = []
+    @season = Season.one_night(orchard)
   } else {
     springs.read_again()
-    saved = springs.of(orchard.name)
-    (idle_nights, idle) = saved.replay(orchard, is_left_alone: true)
-    @spring = saved
-    @night = saved.dusk(orchard)
-    @left_alone = idle.dusk(orchard)
-    @earlier = saved.replay(orchard).0
-    @earlier_alone = idle_nights
+    @season = Season.whole_spring(orchard, springs.of(orchard.name))
   }
 
   @open_spring.set(if mode == :one_night { "" } else { @night.orchard.name })
@@ -79,7 +58,7 @@ pub fn choose(orchard: Orchard, mode: Mode) {
 pub fn go_to_dusk() { choose(@night.orchard, @mode) }
 
 fn is_spring_stale() -> Bool {
-  @spring is some(spring) and spring != springs.of(@night.orchard.name)
+  @season.spring is some(spring) and spring != springs.of(@night.orchard.name)
 }
 
 pub fn start() {
@@ -136,13 +115,12 @@ task pass_the_night {
     last_frame = now
     while owed >= tick_milliseconds {
       owed -= tick_milliseconds
-      @night.advance(@is_held)
+      @season.advance(@is_held)
       @message.follow(@night)
-      @left_alone.advance(false)
     }
   }
 
-  if @spring is some(at_dusk) { @does_count = springs.finish(at_dusk, @night) }
+  if @season.spring is some(at_dusk) { @does_count = springs.finish(at_dusk, @night) }
   if @peaches is some(peaches) {
     @is_new_best = records.add(@night.orchard.name, @mode, peaches)
   }

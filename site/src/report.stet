@@ -17,11 +17,10 @@ pub view Report() {
   var sheet = Sheet.maps
   var chosen = coldest_tree(survey(game.night, game.night))
 
-  // This is the place in the spring of the night whose cold is shown. Tonight comes last.
-  var shown = game.earlier.size
-  live night = game.earlier.get(@shown) else game.night
-  live alone = game.earlier_alone.get(@shown) else game.left_alone
-  live crops = survey(game.night, @night)
+  // This is the place in the season of the night whose cold is shown.
+  var place = game.season.nights.size - 1
+  live shown = game.season.nights[@place]
+  live crops = survey(game.night, @shown.played)
 
   <section
     class="report"
@@ -46,15 +45,15 @@ pub view Report() {
           aria-label="Which night's cold to show"
         >
           for i, growth in Growth.all key i {
-            <button aria-pressed={i == @shown} on.click={@shown = i}>{growth.title}</button>
+            <button aria-pressed={i == @place} on.click={@place = i}>{growth.title}</button>
           }
         </div>
       }
     </header>
     <tabs.Panel id="report">
       if @sheet == :maps {
-        <Maps crops={@crops} night={@night} chosen={edit @chosen}/>
-        <Diary crops={@crops} night={@night} alone={@alone} chosen={edit @chosen}/>
+        <Maps crops={@crops} night={@shown.played} chosen={edit @chosen}/>
+        <Diary crops={@crops} shown={@shown} chosen={edit @chosen}/>
       } else if @sheet == :ledger {
         <Ledger crops={@crops}/>
       }

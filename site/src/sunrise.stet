@@ -42,7 +42,7 @@ view Peaches(peaches: Int) {
     <Stars goals={game.goals} peaches={peaches}/>
   </div>
   <div class="verdict">
-    <p>{compare(peaches, game.left_alone.blossoms())}</p>
+    <p>{compare(peaches, game.season.tonight().left_alone.blossoms())}</p>
     if game.goals.first_where(goal => goal > peaches) is some(goal) {
       <p>"{(goal - peaches).with_commas()} more would earn the next star."</p>
     }
@@ -62,7 +62,7 @@ view Blossoms(growth: Growth) {
     if left == 1 { " blossom left" } else { " blossoms left" }
   </p>
   <div class="verdict">
-    <p>{compare(left, game.left_alone.blossoms())}</p>
+    <p>{compare(left, game.season.tonight().left_alone.blossoms())}</p>
     <p>
       "{lost.with_commas()} {if lost == 1 { "was" } else { "were" }} lost in {words.night_title(growth)}."
     </p>

@@ -107,16 +107,18 @@ pub proof fn trees_carry_over(at_dusk: Spring, sunrise: Night, saved: Spring, ne
   }
 }
 
-// Plays the finished nights again, and gives them with the spring that they leave. There's no
-// chance in the weather, so the same holds bring the same temperatures.
-pub fn Spring.replay(self, orchard: Orchard, is_left_alone: Bool = false) -> (List<Night>, Spring) {
-  var played = List<Night>(), spring = Spring(attempt: @attempt)
+// Plays the finished nights again. There's no chance in the weather, so the same holds bring the
+// same temperatures.
+pub fn Spring.replay(self, orchard: Orchard) -> List<Night> {
+  claim result.size == @holds.size
+
+  var played = List<Night>(), spring = Spring()
   for holds in @holds {
     var night = spring.dusk(orchard)
-    for is_held in holds { night.advance(is_held and not is_left_alone) }
+    for is_held in holds { night.advance(is_held) }
     spring.finish(night)
     played.push(night)
   }
 
-  (played, spring)
+  played
 }

@@ -66,14 +66,9 @@ test "each dusk has fresh air, the fan at north, and the very harm that the sunr
   expect spring.growth() == :pink_bud and spring.blossoms() == 2400 and spring != Spring()
 }
 
-test "a replay gives the nights as they were played, or as they'd have been if left alone" {
-  (played, idle) = (play(orchards[1], tick => in_rhythm(tick)), play(orchards[1], _ => false))
-  var spring = Spring(), idle_spring = Spring()
-  for i in 0..2 {
-    spring.finish(played[i])
-    idle_spring.finish(idle[i])
-  }
-
-  expect spring.replay(orchards[1]) == (played[..2].list(), spring)
-  expect spring.replay(orchards[1], is_left_alone: true) == (idle[..2].list(), idle_spring)
+test "a replay gives the nights as they were played" {
+  played = play(orchards[1], tick => in_rhythm(tick))
+  var spring = Spring()
+  for night in played[..2] { spring.finish(night) }
+  expect spring.replay(orchards[1]) == played[..2]
 }
