@@ -34,7 +34,7 @@ view Page() {
     <HoldArea class="stage" on.click={if game.phase == :dusk { game.start() }}>
       <Stage/>
     </HoldArea>
-    if game.phase == :morning and game.does_count { <Report/> }
+    if game.phase == :morning and game.outcome != :uncounted { <Report/> }
     if game.phase == :paused { <PauseMenu/> }
     <dialog.ConfirmDialog/>
   </main>

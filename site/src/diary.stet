@@ -19,11 +19,11 @@ pub view Diary(crops: [Crop], shown: Comparison, edit chosen: Int) {
         for i, plot in grid.plots key i { <option value={i}>"Tree {plot.name}"</option> }
       </select>
       <p id="tree-story">
-        if game.peaches is none {
+        if game.has_harvest {
+          "{crop.survivors.with_noun("peach", "peaches")}. "
+        } else {
           lost = night.trees[@chosen].blossoms_lost()
           "{crop.survivors.with_noun("blossom", "blossoms")} left, and {lost} lost tonight. "
-        } else {
-          "{crop.survivors.with_noun("peach", "peaches")}. "
         }
         "It was coldest at {words.clock(crop.coldest_tick)}, at {words.degrees(crop.coldest)}."
       </p>

@@ -5,6 +5,7 @@ import ./rules/harvest { pick }
 import ./rules/message { Message }
 import ./rules/orchard { Mode, Orchard, orchards }
 import ./rules/season { Season }
+import ./rules/weather { Growth }
 import ./springs
 
 // A night takes 72 seconds to play.
@@ -17,13 +18,19 @@ pub type Phase = dusk | night | paused | ripening | morning
 // Something that's holding the button down. The fan is held until they've all let go.
 pub type Grip = key(Text) | pointer(Int)
 
+// What a night has come to. It's undecided until sunrise, and uncounted if the saved spring has
+// changed since dusk. A spring's first two nights leave blossoms, and any other brings a harvest.
+pub type Outcome =
+  | undecided
+  | uncounted
+  | blossoms(Growth)
+  | harvest(peaches: Int, is_new_best: Bool)
+
 pub var phase = Phase.dusk
 pub var season = Season.one_night(orchards[0])
 pub live night = @season.tonight().played
 pub var message = Message(@night)
-
-// This turns false at sunrise if the saved spring is no longer that one.
-pub var does_count = true
+pub var outcome = Outcome.undecided
 
 // The orchard whose spring this tab is showing, if any, for a reload to come back to.
 live open_spring = storage.slot("open-spring", "", area: :session, shows_notice: false)
@@ -32,12 +39,13 @@ var grips = Set<Grip>()
 
 // This runs from 0 at sunrise to 1 in full day, when any peaches are ripe.
 pub var ripeness = 0.0
-pub var is_new_best = false
 
 pub live mode: Mode = if @season.spring is none { :one_night } else { :whole_spring }
 pub live goals = @night.orchard.goals_for(@mode)
-pub live peaches: Int? = if @does_count { pick(@night) } else { none }
 pub live is_held = not @grips.is_empty()
+
+// Whether what's left on the trees is shown as peaches, and not as blossoms.
+pub live has_harvest = @outcome is :harvest(_, _)
 
 pub fn choose(orchard: Orchard, mode: Mode) {
   if mode == :one_night {
@@ -49,7 +57,7 @@ pub fn choose(orchard: Orchard, mode: Mode) {
 
   @open_spring.set(if mode == :one_night { "" } else { @night.orchard.name })
   @message = Message(@night)
-  @does_count = true
+  @outcome = :undecided
   @ripeness = 0.0
   enter(:dusk)
 }
@@ -120,12 +128,18 @@ task pass_the_night {
     }
   }
 
-  if @season.spring is some(at_dusk) { @does_count = springs.finish(at_dusk, @night) }
-  if @peaches is some(peaches) {
-    @is_new_best = records.add(@night.orchard.name, @mode, peaches)
+  @outcome = record_the_night()
+  enter(:ripening)
+}
+
+fn record_the_night() -> Outcome {
+  if @season.spring is some(at_dusk) and not springs.finish(at_dusk, @night) { return :uncounted }
+  if pick(@night) is some(peaches) {
+    is_new_best = records.add(@night.orchard.name, @mode, peaches)
+    return :harvest(peaches, is_new_best)
   }
 
-  enter(:ripening)
+  :blossoms(@night.growth else panic("a single night ends in a harvest"))
 }
 
 task ripen {

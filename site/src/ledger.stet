@@ -19,7 +19,7 @@ pub view Ledger(crops: [Crop]) {
     data_table.column("number", "Tree"),
     data_table.column(
       "survivors",
-      if game.peaches is none { "Blossoms" } else { "Peaches" },
+      if game.has_harvest { "Peaches" } else { "Blossoms" },
       numeric: true,
     ),
     data_table.column("coldest", "Coldest", numeric: true),

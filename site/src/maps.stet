@@ -23,12 +23,10 @@ const never_froze = hex(0xffabc9)
 const by_margin = [(-2.5, hex(0x7f7bff)), (-1.0, hex(0x62b4ff)), (0.0, hex(0xd5efff))]
 
 pub view Maps(crops: [Crop], night: Night, edit chosen: Int) {
-  is_harvest = game.peaches is not none
-
   <div class="maps">
     <figure id="harvest-map">
       <figcaption>
-        if is_harvest {
+        if game.has_harvest {
           <h2>"The harvest"</h2>
           <p>"Peaches on each tree, from {blossoms_per_tree} blossoms"</p>
         } else {
@@ -39,9 +37,9 @@ pub view Maps(crops: [Crop], night: Night, edit chosen: Int) {
       <TreeMap
         crops={crops}
         chosen={edit @chosen}
-        label={if is_harvest { "A map of the harvest" } else { "A map of the blossoms left" }}
+        label={if game.has_harvest { "A map of the harvest" } else { "A map of the blossoms left" }}
       >
-        view marker(crop) { <Survivors crop={crop} is_harvest={is_harvest}/> }
+        view marker(crop) { <Survivors crop={crop}/> }
       </TreeMap>
     </figure>
     <figure id="cold-map">
@@ -99,11 +97,11 @@ view TreeMap(crops: [Crop], edit chosen: Int, label: Str, marker: view(Crop)) {
 }
 
 // The marker's area is the part of the tree's blossoms that survived.
-view Survivors(crop: Crop, is_harvest: Bool) {
+view Survivors(crop: Crop) {
   radius = marker_radius * (F64(crop.survivors) / F64(blossoms_per_tree)).sqrt()
 
   <circle class="full-crop" r={marker_radius}/>
-  if is_harvest {
+  if game.has_harvest {
     <circle class="peach" r={radius}/>
   } else {
     <path class="flower" d={five_petals} transform="scale({radius})"/>

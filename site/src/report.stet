@@ -25,7 +25,7 @@ pub view Report() {
   <section
     class="report"
     class.clear={@sheet == :orchard}
-    aria-label={if game.peaches is none { "The night's report" } else { "The harvest report" }}
+    aria-label={if game.has_harvest { "The harvest report" } else { "The night's report" }}
   >
     <header>
       <tabs.Tabs

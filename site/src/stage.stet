@@ -36,7 +36,7 @@ fn paint(canvas: HTMLCanvasElement, edit scene: Scene) {
     Camera(width, height, density: density),
     game.night,
     game.ripeness,
-    game.peaches is not none,
+    game.has_harvest,
   )
 }
 

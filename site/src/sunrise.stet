@@ -12,25 +12,24 @@ import ./words
 pub view Sunrise() {
   <div class="scrolls">
     <h1 class="place" tabindex="-1" autofocus>"Sunrise at {game.night.orchard.name}"</h1>
-    if not game.does_count {
-      <Uncounted/>
-    } else if game.peaches is some(peaches) {
-      <Peaches peaches={peaches}/>
-    } else if game.night.growth is some(growth) {
-      <Blossoms growth={growth}/>
+    match game.outcome {
+      :undecided => {}
+      :uncounted => <Uncounted/>
+      :blossoms(growth) => <Blossoms growth={growth}/>
+      :harvest(peaches, is_new_best) => <Peaches peaches={peaches} is_new_best={is_new_best}/>
     }
   </div>
   if game.phase != :morning { return }
-  if not game.does_count {
+  if game.outcome == :uncounted {
     <Onward label="Go to {springs.of(game.night.orchard.name).growth().title}"/>
   } else if game.mode == :one_night {
     <Choices orchard={game.night.orchard}/>
   } else {
-    <Onward label={if game.peaches is none { "Next night" } else { "Another spring" }}/>
+    <Onward label={if game.has_harvest { "Another spring" } else { "Next night" }}/>
   }
 }
 
-view Peaches(peaches: Int) {
+view Peaches(peaches: Int, is_new_best: Bool) {
   orchard = game.night.orchard
   best_title = if game.mode == :one_night { "best" } else { "best spring" }
 
@@ -46,7 +45,7 @@ view Peaches(peaches: Int) {
     if game.goals.first_where(goal => goal > peaches) is some(goal) {
       <p>"{(goal - peaches).with_commas()} more would earn the next star."</p>
     }
-    if game.is_new_best {
+    if is_new_best {
       <p>"That's your {best_title} here yet."</p>
     } else if records.best(orchard.name, game.mode) is some(best) and best > peaches {
       <p>"Your {best_title} here is {best.with_commas()}."</p>
