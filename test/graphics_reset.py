@@ -23,6 +23,18 @@ KEEP_PENS = """{
   }
 }"""
 
+# Counts the paintings of kept pictures, each of which clears its canvas or puts pixels on it.
+COUNT_PAINTINGS = """{
+  window.paintings = 0
+  for (const method of ["clearRect", "putImageData"]) {
+    const paint = CanvasRenderingContext2D.prototype[method]
+    CanvasRenderingContext2D.prototype[method] = function (...options) {
+      paintings++
+      paint.apply(this, options)
+    }
+  }
+}"""
+
 
 def restart_the_gpu(browser, tab):
     tab.run("""() => {
@@ -52,16 +64,25 @@ def lose_canvases(tab, generator):
         tab.run(lose, some[turn::3], False)
 
 
+def expect_nothing_repainted(tab, when):
+    """A kept picture that was mistaken for wiped would look the same, but cost time in every frame."""
+    tab.wait(0)
+    before = tab.run("() => paintings")
+    tab.wait(0)
+    assert tab.run("() => paintings") == before > 0, f"a kept picture is painted in every frame {when}"
+
+
 def expect_no_trace(tab, when, mishap, times):
     """The game's clock is stopped, so not one pixel should differ."""
     before = tab.picture(".stage")
     for _ in range(times):
         mishap(tab)
         assert tab.picture(".stage") == before, f"the picture has changed {when}"
+    expect_nothing_repainted(tab, when)
 
 
 def check_a_night(browser, mishap, times):
-    with browser.first_visit(1000, 600, script=KEEP_PENS) as tab:
+    with browser.first_visit(1000, 600, script=KEEP_PENS + COUNT_PAINTINGS) as tab:
         tab.wait(1)
         expect_no_trace(tab, "at dusk", mishap, times)
         tab.click("Start the night")

@@ -2,8 +2,8 @@
 import browser
 import ./game
 import ./rules/fan { Fan }
+import ./scene/brush
 import ./scene/camera { Camera }
-import ./scene/layer
 import ./scene/scene { Scene }
 
 fn animate(canvas: HTMLCanvasElement) {
@@ -30,7 +30,7 @@ fn paint(canvas: HTMLCanvasElement, edit scene: Scene) {
   (width, height) = (F64(canvas.client_width), F64(canvas.client_height))
   if width < 1.0 or height < 1.0 { return }
   density = min(window.device_pixel_ratio, 2.0)
-  pen = layer.prepare(canvas, width, height, density) else return
+  pen = brush.prepare(canvas, width, height, density) else return
   scene.draw(
     pen,
     Camera(width, height, density: density),

@@ -2,9 +2,10 @@
 // goes dark wherever the warmth has been drawn down.
 import browser
 import math { tau }
-import ./brush { Pen, Raster }
+import ./brush { Pen }
 import ./camera { Camera, Point, rim, spot_at }
 import ./color { along, ease, hex, scatter }
+import ./kept { Raster }
 import ./probe { Probe }
 
 const size = 128

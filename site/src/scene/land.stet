@@ -1,9 +1,10 @@
 // The round plot of land: its grass, its contour lines, its bank of soil and its fence.
 import browser
 import ../rules/orchard { Orchard }
-import ./brush { Pen, Raster }
+import ./brush { Pen }
 import ./camera { Camera, Point, relief, rim, spot_at }
 import ./color { Color, along, ease, hex, scatter }
+import ./kept { Raster }
 
 // A picture of the ground covers this many cells to each side, and this many above and below.
 const half_width = 12.0

@@ -2,9 +2,10 @@
 // frost at the temperature that kills blossoms.
 import browser
 import ../rules/orchard { Orchard }
-import ./brush { Pen, Raster }
+import ./brush { Pen }
 import ./camera { Camera, Point }
 import ./color { Color, along, hex, scatter }
+import ./kept { Raster }
 import ./land
 import ./probe { Probe }
 

@@ -2,29 +2,24 @@
 import browser
 import ../rules/grid
 import ../rules/orchard { Orchard }
-import ./brush
 import ./color { along, hex }
+import ./kept
 import ./land { Patch }
 
 pub const size = 480
 
 const by_height = [(-4.0, hex(0x080d24)), (-1.0, hex(0x1e2a52)), (1.5, hex(0x34436c))]
 
-// The land is painted again if a reset of the browser's graphics wipes it.
 pub fn paint(canvas: HTMLCanvasElement, orchard: Orchard) {
-  pen = canvas.get_context("2d") else return
   patches = List.filled_by(size * size, pixel => {
     (x, y) = (across(pixel % size), across(pixel / size))
     Patch { x, y, meters: orchard.height(x, y) }
   })
 
-  picture = brush.pixels(size, size, pixel => {
+  kept.paint_once(canvas, pixel => {
     line = land.contour(patches[pixel], patches[max(pixel - 1, 0)], patches[max(pixel - size, 0)])
     along(by_height, patches[pixel].meters).toward(hex(0x8d9bd0), 0.25 * line)
   })
-
-  pen.put_image_data(picture, 0, 0)
-  canvas.on_contextrestored(_ => pen.put_image_data(picture, 0, 0))
 }
 
 fn across(pixel: Int) -> F64 {

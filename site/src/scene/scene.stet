@@ -6,12 +6,12 @@ import ../rules/night { Night }
 import ../rules/orchard { Orchard }
 import ../rules/units { celsius, night_ticks }
 import ./blanket { Blanket }
-import ./brush { Pen, Raster }
+import ./brush { Pen }
 import ./camera { Camera, Point }
 import ./color { blend, ease }
 import ./compass
+import ./kept { Area, Layer, Raster, in_steps }
 import ./land
-import ./layer { Area, Layer, in_steps }
 import ./mist { Mist }
 import ./petals { Petals }
 import ./probe { Fields }
@@ -110,8 +110,6 @@ fn Scene.draw_backdrop(edit self, pen: Pen, camera: Camera, progress: F64, dayli
     density: camera.density,
   }
 
-  // The grass may come back after the backdrop, which was then painted without it.
-  if @grass.is_wiped() { @backdrop.forget() }
   @backdrop.draw(pen, area, (camera, progress, daylight), back => {
     sky.draw(back, camera, progress, daylight)
     land.draw_bank(back, camera, @orchard, daylight)
@@ -121,7 +119,7 @@ fn Scene.draw_backdrop(edit self, pen: Pen, camera: Camera, progress: F64, dayli
     land.shade(back, camera, daylight)
     back.restore()
     land.draw_fence(back, camera, @orchard, 270, daylight)
-  })
+  }, includes: @grass)
 }
 
 // The plots are listed from north to south, which is from back to front.

@@ -7,7 +7,7 @@ import ../rules/weather { Growth }
 import ./brush { Pen }
 import ./camera { Camera, Point }
 import ./color { Color, blend, ease, hex }
-import ./layer { Area, Layer, in_steps }
+import ./kept { Area, Layer, in_steps }
 
 // All that decides how a tree looks. `seed` makes each one a little different, `chill` runs from 0
 // for pink to 1 for ice blue, and `ripeness` from 0 in blossom to 1 in fruit.
