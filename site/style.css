@@ -9,7 +9,8 @@
 @import "./styles/report.css";
 @import "./styles/charts.css";
 
-/* This has all that depends on the window's size, and comes last so that it overrides them. */
+/* This lists the layouts, and what gives way in each. It sets the sizes that those files take from
+   variables, and comes last so that it can hide or rearrange their parts. */
 @import "./styles/layouts.css";
 
 @palette { color: #ffb066; gray: cool }

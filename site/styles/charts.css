@@ -16,13 +16,13 @@
 #forecast { margin: 0; --tone: var(--ink) }
 #forecast figcaption { margin: 0 0 0.4rem; color: var(--dim); font-size: 0.85rem }
 #forecast .mark { text-shadow: 0 0 3px var(--night), 0 0 3px var(--night), 0 0 3px var(--night) }
-#forecast .plot { height: clamp(3.5rem, 11dvh, 6rem) }
+#forecast .plot { height: var(--forecast-height) }
 
 #diary { margin-top: 0.8rem; scroll-margin: 0.4rem }
 #diary figcaption { display: flex; flex-wrap: wrap; align-items: center; gap: 0.4rem 0.8rem; margin-bottom: 0.5rem }
 #diary select { width: auto; background-color: #1d2348 }
 #tree-story { flex: 1 0 20rem; max-width: 100%; color: var(--ink) }
-#diary .plot { height: 9rem }
+#diary .plot { height: var(--diary-height) }
 
 /* A tree's night often ends near −4°, so the marks are beside the chart, where its line can't cross them. */
 #diary .chart { padding-right: 1.9rem }

@@ -1,12 +1,12 @@
 /* The panel before a night begins. */
 
-.at-dusk h1 { margin: 0 }
+.at-dusk h1 { margin: 0; font-size: var(--title-size) }
 
-.lead, .story { color: var(--dim); line-height: 1.5 }
+.lead, .story { color: var(--dim); line-height: var(--story-line-height) }
 .lead strong { color: var(--ink) }
 
-/* A story keeps room for two lines, so that choosing another orchard moves nothing. */
-.story { font-style: italic; min-height: 3em }
+/* A story keeps room for two lines, so that a short one doesn't move what's below it. */
+.story { font-style: italic; min-height: calc(2em * var(--story-line-height)) }
 
 /* In a spring, the night takes the story's place. */
 .tonight { font-style: normal }
@@ -15,11 +15,11 @@
 /* The two ways to play follow the orchards as closely as those follow each other. */
 .choices { display: contents; --choice-gap: 0.35rem }
 .orchards { display: grid; flex: none; gap: var(--choice-gap) }
-.modes { margin-top: calc(var(--choice-gap) - var(--gap)) }
+.modes { margin-top: calc(var(--choice-gap) - var(--panel-gap)) }
 
 .orchards button {
   justify-content: space-between;
-  height: 2.5rem;
+  height: var(--orchard-button-height);
   border: 1px solid var(--line);
   background: none;
   color: var(--ink);

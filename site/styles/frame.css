@@ -15,24 +15,22 @@ body { background: var(--night); color: var(--ink) }
 .stage { grid-area: stage; position: relative; min-height: 0 }
 #scene { position: absolute; inset: 0; width: 100%; height: 100% }
 
-/* The panel's spacing is in pixels, so that larger text gets all the room that there is. */
 .panel {
-  --gap: 16px;
   grid-area: panel;
   display: flex;
   flex-direction: column;
-  gap: var(--gap);
-  padding: 22px;
+  gap: var(--panel-gap);
+  padding: var(--panel-padding-block) var(--panel-padding-inline);
   overflow-y: auto;
   border-right: 1px solid var(--line);
 }
 
 .panel p { margin: 0 }
 .panel header { display: flex; align-items: baseline; justify-content: space-between; gap: 0.5rem }
-h1 { font-size: 2rem; font-weight: 500; line-height: 1.05 }
+h1 { font-weight: 500; line-height: 1.05 }
 
 /* The heading of a night or a sunrise. */
-.place { font-size: 1.5rem }
+.place { font-size: var(--place-size) }
 .place:focus { outline: none }
 .place small { color: var(--blossom); font-size: 0.65em; white-space: nowrap }
 

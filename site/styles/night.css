@@ -1,11 +1,11 @@
 /* The panel during the night. */
 
-#clock { font-size: 1.35rem; font-variant-numeric: tabular-nums; white-space: nowrap }
+#clock { font-size: var(--clock-size); font-variant-numeric: tabular-nums; white-space: nowrap }
 
 .gauges { display: grid; gap: 1.1rem; margin: 0 }
 .gauges > div { display: grid; grid-template-columns: 1fr auto; align-items: baseline; gap: 0.3rem }
-.gauges dt { display: flex; align-items: center; gap: 0.5rem; color: var(--dim); font-size: 0.95rem }
-.gauges dd { margin: 0; color: var(--tone); font-size: 1.5rem; font-variant-numeric: tabular-nums }
+.gauges dt { display: flex; align-items: center; gap: 0.5rem; color: var(--dim); font-size: var(--gauge-name-size); line-height: var(--gauge-name-line-height, inherit) }
+.gauges dd { margin: 0; color: var(--tone); font-size: var(--gauge-number-size); font-variant-numeric: tabular-nums }
 .blossoms { --tone: var(--blossom) }
 .warmth { --tone: var(--warm) }
 .freezing { --tone: var(--ice) }
@@ -23,17 +23,17 @@
 .dying { --tone: #7cc6ff }
 .dead { --tone: #6b4a3a }
 
-/* The box keeps room for the longest message, so that a new one moves nothing. */
+/* The box has a least height, so that a short message doesn't shrink it. */
 #advice {
   display: flex;
   align-items: center;
   flex: none;
-  min-height: 4.4em;
+  min-height: var(--advice-height);
   margin-top: auto;
   padding: 8px 13px;
   border-radius: var(--radius);
   background: #ffffff0d;
-  font-size: 1rem;
+  font-size: var(--advice-size);
   line-height: 1.35;
 }
 

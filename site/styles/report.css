@@ -24,7 +24,7 @@
 
 .maps { display: grid; grid-template-columns: 1fr 1fr; gap: 1.2rem; text-align: center }
 .maps figure { display: grid; grid-template-rows: 1fr auto; justify-items: center; gap: 0.4rem }
-.map { position: relative; width: min(100%, max(22rem, 100dvh - 22.5rem)); aspect-ratio: 1 }
+.map { position: relative; width: var(--map-width); aspect-ratio: 1 }
 .map > * { position: absolute; inset: 0; width: 100%; height: 100% }
 .map canvas { border-radius: 50% }
 .map svg { overflow: visible }

@@ -6,6 +6,6 @@
 #peaches { color: var(--warm) }
 #blossoms-left { color: var(--blossom) }
 #peaches, #blossoms-left { font: 1.3rem var(--font-heading) }
-:is(#peaches, #blossoms-left) strong { font-size: 3.4rem; font-weight: 500; line-height: 1 }
+:is(#peaches, #blossoms-left) strong { font-size: var(--score-size); font-weight: 500; line-height: 1 }
 
 .verdict { display: grid; gap: 0.3rem; color: var(--dim) }
